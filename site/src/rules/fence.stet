@@ -18,3 +18,17 @@ pub fn Fence.new(sketch: Str) -> Fence {
 pub fn Fence.finish(self) -> Post { @ditches.size }
 
 pub fn Fence.is_ditch(self, post: Post) -> Bool { post < @ditches.size and @ditches[post] }
+
+// Each unbroken stretch of ditch, as its first post and the number of posts that it covers.
+pub fn Fence.ditch_spans(self) -> List<(Int, Int)> {
+  var spans = List<(Int, Int)>(), first = 0
+  for post in 1..@finish() {
+    if not @is_ditch(post) { continue }
+    if not @is_ditch(post - 1) { first = post }
+    if not @is_ditch(post + 1) { spans.push((first, post + 1 - first)) }
+  }
+
+  spans
+}
+
+expect Fence(".~..~~~.~~").ditch_spans() == [(1, 1), (4, 3), (8, 2)]
