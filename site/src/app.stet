@@ -1,10 +1,16 @@
-import ./rules/course { Course }
-import ./rules/race { Race }
+import ./controls { Controls }
+import ./cup { Cup, FairCup }
+import ./game
 import ./scene/scene { Scene }
+
+with Cup = FairCup {}
 
 view Page() {
   <main>
     <header class="masthead"><h1>"Long Fence Hops"</h1></header>
-    <div class="board"><Scene race={Race(Course.rabbit.fence(), :red)}/></div>
+    <div class="board">
+      <Scene race={game.now} motion={game.acting}/>
+      <Controls/>
+    </div>
   </main>
 }

@@ -1,4 +1,5 @@
-import test_tabs { css, open_tab }
+import test_tabs { css, open_tab, wait }
+import ./helpers { LoadedCup, commentary, hop, rest, roll }
 
 with test_tabs
 
@@ -6,4 +7,53 @@ test "the page opens on a numbered fence, with its ditches and two kangaroos" {
   tab = open_tab("/")
   expect tab.texts(css(".post-number")) == List.filled_by(60, post => "{post}")
   expect tab.count(css(".ditch")) == 14 and tab.count(css(".racer")) == 2
+}
+
+test "each die says where it leads, and the kept one becomes the spring"
+    with Cup = LoadedCup { rolls: [[1, 5, 4], [6, 1, 3]] } {
+  tab = open_tab("/")
+  expect tab.texts(css(".choices small")) == ["4% ditch risk", "after a hop"]
+  expect tab.is_disabled(css("#rest"))
+  roll(tab)
+  expect commentary(tab) == ["Rusty rolled 1, 5 and 4.", "Rusty, keep a die"]
+  expect tab.texts(css(".die strong")) == ["Post 1", "Ditch", "Post 4"]
+  expect tab.count(css(".die:nth-of-type(2) circle")) == 5
+  tab.click("Keep the 4: Post 4, then 30% risk")
+  wait(1s)
+  expect commentary(tab) == ["Rusty hopped 4 posts to post 4.", "Rusty, hop on or rest?"]
+  expect tab.is_visible("Spring 4") and tab.count(css(".coil")) == 4
+  expect tab.texts(css(".choices small")) == ["30% ditch risk", "save 4 posts"]
+  expect tab.attribute(css(".racer.side-red"), "style") == "translate: 184px 298px;"
+
+  roll(tab)
+  expect tab.texts(css(".die strong")) == ["Ditch", "Post 9", "Ditch"]
+  expect tab.is_disabled(css("#rest")) and tab.is_disabled(css("#roll"))
+}
+
+test "a rest passes the dice, and a ditch goes back to the last rest"
+    with Cup = LoadedCup { rolls: [[6, 1, 1], [3, 5, 3], [4, 1, 1], [2, 1, 1]] } {
+  tab = open_tab("/")
+  hop(tab)
+  rest(tab)
+  expect commentary(tab) == ["Rusty rested at post 6.", "Misty, roll to hop"]
+  roll(tab)
+  expect commentary(tab)[1] == "All ditches! Misty, pick your splash"
+  tab.click("Keep the 5: Ditch, back to 0")
+  wait(2s)
+  expect commentary(tab)[0] == "Splash! Misty hit the ditch at post 5 and is back at the start."
+  expect tab.is_visible("No spring")
+  hop(tab)
+  expect commentary(tab)[0] == "Rusty hopped 4 posts to post 10."
+  hop(tab)
+  expect commentary(tab)[0] == "Splash! Rusty hit the ditch at post 16 and is back at post 6."
+}
+
+test "a double click rolls once, and hops once"
+    with Cup = LoadedCup { rolls: [[2, 4, 6], [1, 1, 1]] } {
+  tab = open_tab("/")
+  tab.double_click(css("#roll"))
+  wait(1s)
+  tab.double_click(css(".die:first-of-type"))
+  wait(3s)
+  expect commentary(tab)[0] == "Rusty hopped 2 posts to post 2." and Cup.roll.calls.size == 1
 }

@@ -47,6 +47,9 @@ pub fn Race.winner(self) -> Side? {
   if @standing.mover.post >= @fence.finish() { @turn } else { none }
 }
 
+// Where one of the rolled dice leads, or none if there's been no roll.
+pub fn Race.landing(self, slot: Slot) -> Post? { @standing.mover.landing((try @roll)[slot]) }
+
 pub fn Race.allows(self, move: Move) -> Bool {
   if @winner() is not none { return false }
   match move {

@@ -1,12 +1,12 @@
 // The picture of the race. It slides along the fence to follow the kangaroo whose turn it is.
-import ../rules/kangaroo { Kangaroo }
+import ../motion { Motion }
 import ../rules/race { Race, Side }
 import ./backdrop { Backdrop }
 import ./ground { Ground }
 import ./layout { x_of }
-import ./roo { Roo }
+import ./racer { Racer }
 
-pub view Scene(race: Race) {
+pub view Scene(race: Race, motion: Motion) {
   live scrolled = x_of(race.standing.mover.post)
 
   <svg
@@ -20,19 +20,10 @@ pub view Scene(race: Race) {
     <g class="lead-in">
       <g class="sliding" style.translate="{-@scrolled}px">
         <Ground fence={race.fence}/>
-        for side in [race.turn.other(), race.turn] {
-          <Racer side={side} kangaroo={race.kangaroo(side)} is_waiting={side != race.turn}/>
+        for side in [Side.blue, Side.red] {
+          <Racer race={race} side={side} motion={motion}/>
         }
       </g>
     </g>
   </svg>
-}
-
-view Racer(side: Side, kangaroo: Kangaroo, is_waiting: Bool) {
-  <g
-    class="racer sliding side-{side.name}"
-    style.translate="{x_of(kangaroo.post)}px {layout.ground - 2}px"
-  >
-    <g class="pose" class.waiting={is_waiting}><Roo spring={kangaroo.spring}/></g>
-  </g>
 }

@@ -1,0 +1,106 @@
+// The dice and the buttons under the picture.
+import ./die_face { DieFace }
+import ./game
+import ./rules/dice { Die, Slot }
+import ./rules/race { Race }
+import ./words
+
+live mover = game.now.standing.mover
+
+pub view Controls() {
+  <div class="controls side-{game.now.turn.name}">
+    <Commentary/>
+    if game.now.winner() is none {
+      <Tray/>
+      <Choices/>
+    }
+  </div>
+}
+
+view Commentary() {
+  <div class="commentary" role="status">
+    <p>
+      if game.story.steps.last() is some(step) {
+        {words.what_happened(step, game.name_of(step.before.turn))}
+      } else {
+        "The first kangaroo to reach post {game.now.fence.finish()} wins."
+      }
+    </p>
+    <h2>{words.what_next(game.now, game.name_of(game.now.turn))}</h2>
+  </div>
+}
+
+// The focus comes to the tray and not to a die, so that a second press of Enter can't keep one.
+view Tray() {
+  <div class="tray" role="group" aria-label="Dice" tabindex="-1" autofocus={game.can_keep}>
+    <div class="spring">
+      <BigDie die={@mover.spring}/>
+      <strong>
+        if @mover.spring is some(spring) { "Spring {spring}" } else { "No spring" }
+      </strong>
+    </div>
+    <span class="plus">"+"</span>
+    for slot in 0..3 {
+      if game.now.roll is some(roll) {
+        <RolledDie slot={slot} die={roll[slot]}/>
+      } else {
+        <div><BigDie die={none}/></div>
+      }
+    }
+  </div>
+}
+
+view BigDie(die: Die?) {
+  <svg viewBox="-17 -17 34 34" aria-hidden="true"><DieFace die={die}/></svg>
+}
+
+view RolledDie(slot: Slot, die: Die) {
+  live caption = describe_keeping(game.now, die)
+
+  <button
+    class="plain die"
+    class.wet={game.now.fence.is_ditch(@mover.landing(die))}
+    class.rolling={game.acting == :rolling}
+    class.passed-over={game.acting.kept_slot() is some(kept) and kept != slot}
+    aria-label="Keep the {die}: {@caption.0}, {@caption.1}"
+    disabled={not game.can_keep}
+    on.click={game.choose(:keep(slot))}
+  >
+    <BigDie die={die}/>
+    <strong>{@caption.0}</strong>
+    <small>{@caption.1}</small>
+  </button>
+}
+
+// Where a die leads, and what comes after that.
+fn describe_keeping(race: Race, die: Die) -> (Text, Text) {
+  landing = race.standing.mover.landing(die)
+  landed = race.standing.mover.after_hop(die, race.fence)
+  if race.fence.is_ditch(landing) { return ("Ditch", "back to {landed.post}") }
+  if landing >= race.fence.finish() { return ("Home!", "wins the race") }
+  ("Post {landing}", "then {words.risk(landed.doomed_rolls(race.fence))} risk")
+}
+
+view Choices() {
+  live doomed = @mover.doomed_rolls(game.now.fence)
+
+  <div class="choices">
+    <button
+      id="roll"
+      disabled={not game.can_roll}
+      autofocus={game.can_roll}
+      on.click={game.choose(:roll)}
+    >
+      <strong>
+        if @mover.spring is none { "Roll" } else { "Hop on" }
+      </strong>
+      <small>"{words.risk(@doomed)} ditch risk"</small>
+    </button>
+    <button id="rest" disabled={not game.can_rest} on.click={game.choose(:rest)}>
+      <strong>"Rest"</strong>
+      <small>
+        if @mover.spring is none { "after a hop" } else { "save {words.posts(@mover.stake())}" }
+      </small>
+    </button>
+  </div>
+}
