@@ -57,3 +57,27 @@ test "a double click rolls once, and hops once"
   wait(3s)
   expect commentary(tab)[0] == "Rusty hopped 2 posts to post 2." and Cup.roll.calls.size == 1
 }
+
+test "the picture and the lanes show the reach, the last rest and what's at stake"
+    with Cup = LoadedCup { rolls: [[6, 1, 1], [2, 1, 1], [4, 1, 1], [1, 1, 3]] } {
+  tab = open_tab("/")
+  for _ in 0..2 {
+    hop(tab)
+    rest(tab)
+  }
+
+  hop(tab)
+  expect tab.texts(css(".score")) == ["10 / 60", "2 / 60"]
+  expect tab.attribute(css(".side-red .saved"), "width") == "6"
+  expect tab.attribute(css(".side-red .reached"), "width") == "10"
+  expect tab.attribute(css(".flag.side-red"), "transform") == "translate({6 * 46} 230)"
+  expect tab.name_of(css(".scene"))
+    == "The fence at post 10. Ditches just ahead: 11, 12, 13, 14, 16, 17, 18, 21."
+
+  // With a spring of 4, the faces lead to posts 15 to 20. The 2, the 3 and the 4 are ditches.
+  expect tab.count(css(".reach.wet circle")) == 2 + 3 + 4
+  roll(tab)
+  expect tab.count(css(".arc")) == 2
+  expect tab.attribute(css(".reach:not(.wet):not(.missed) .face"), "transform")
+    == "translate({15 * 46} 375)"
+}

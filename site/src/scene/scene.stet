@@ -5,6 +5,7 @@ import ./backdrop { Backdrop }
 import ./ground { Ground }
 import ./layout { x_of }
 import ./racer { Racer }
+import ./reach { Reach }
 
 pub view Scene(race: Race, motion: Motion) {
   live scrolled = x_of(race.standing.mover.post)
@@ -14,16 +15,36 @@ pub view Scene(race: Race, motion: Motion) {
     viewBox="0 0 {layout.width} {layout.height}"
     preserveAspectRatio="xMinYMax slice"
     role="img"
-    aria-label="The fence"
+    aria-label={describe(race)}
   >
     <Backdrop scrolled={@scrolled}/>
     <g class="lead-in">
       <g class="sliding" style.translate="{-@scrolled}px">
         <Ground fence={race.fence}/>
-        for side in [Side.blue, Side.red] {
+        for side in Side.all {
+          <RestFlag side={side} post={race.kangaroo(side).last_rest}/>
+        }
+        if motion == :still and race.winner() is none { <Reach race={race}/> }
+        for side in [race.turn.other(), race.turn] {
           <Racer race={race} side={side} motion={motion}/>
         }
       </g>
     </g>
   </svg>
+}
+
+view RestFlag(side: Side, post: Int) {
+  <g class="flag side-{side.name}" transform="translate({x_of(post)} {layout.ground - 70})">
+    <path
+      d={if side == :red { "M 0 0 V -46 l 28 9 l -28 9" } else { "M 0 0 V -26 l 28 9 l -28 9" }}
+    />
+  </g>
+}
+
+// For a screen reader, which is told of the ditches as far as the longest hop.
+fn describe(race: Race) -> Text {
+  from = race.standing.mover.post
+  ditches = List.filled_by(12, i => from + i + 1).filter(post => race.fence.is_ditch(post))
+  listed = if ditches.is_empty() { "none" } else { ditches.map(post => "{post}").join(", ") }
+  "The fence at post {from}. Ditches just ahead: {listed}."
 }
