@@ -1,18 +1,25 @@
 import ./controls { Controls }
-import ./cup { Cup, FairCup }
+import ./rules/cup { Cup, FairCup }
 import ./game
+import ./new_race { NewRace }
 import ./overview { Overview }
 import ./scene/scene { Scene }
 
 with Cup = FairCup {}
 
 view Page() {
+  var is_setting_up = false
+
   <main>
-    <header class="masthead"><h1>"Long Fence Hops"</h1></header>
+    <header class="masthead">
+      <h1>"Long Fence Hops"</h1>
+      <button on.click={@is_setting_up = true}>"New race"</button>
+    </header>
     <div class="board">
       <Overview race={game.now}/>
       <Scene race={game.now} motion={game.acting}/>
       <Controls/>
     </div>
+    if @is_setting_up { <NewRace on.close={@is_setting_up = false}/> }
   </main>
 }

@@ -1,5 +1,5 @@
-import test_tabs { css, open_tab, wait }
-import ./helpers { LoadedCup, commentary, hop, rest, roll }
+import test_tabs { becomes_true, css, open_tab, wait }
+import ./helpers { LoadedCup, commentary, hop, open_for_friends, rest, roll, winning_run }
 
 with test_tabs
 
@@ -11,7 +11,7 @@ test "the page opens on a numbered fence, with its ditches and two kangaroos" {
 
 test "each die says where it leads, and the kept one becomes the spring"
     with Cup = LoadedCup { rolls: [[1, 5, 4], [6, 1, 3]] } {
-  tab = open_tab("/")
+  tab = open_for_friends()
   expect tab.texts(css(".choices small")) == ["4% ditch risk", "after a hop"]
   expect tab.is_disabled(css("#rest"))
   roll(tab)
@@ -32,7 +32,7 @@ test "each die says where it leads, and the kept one becomes the spring"
 
 test "a rest passes the dice, and a ditch goes back to the last rest"
     with Cup = LoadedCup { rolls: [[6, 1, 1], [3, 5, 3], [4, 1, 1], [2, 1, 1]] } {
-  tab = open_tab("/")
+  tab = open_for_friends()
   hop(tab)
   rest(tab)
   expect commentary(tab) == ["Rusty rested at post 6.", "Misty, roll to hop"]
@@ -50,7 +50,7 @@ test "a rest passes the dice, and a ditch goes back to the last rest"
 
 test "a double click rolls once, and hops once"
     with Cup = LoadedCup { rolls: [[2, 4, 6], [1, 1, 1]] } {
-  tab = open_tab("/")
+  tab = open_for_friends()
   tab.double_click(css("#roll"))
   wait(1s)
   tab.double_click(css(".die:first-of-type"))
@@ -60,7 +60,7 @@ test "a double click rolls once, and hops once"
 
 test "the picture and the lanes show the reach, the last rest and what's at stake"
     with Cup = LoadedCup { rolls: [[6, 1, 1], [2, 1, 1], [4, 1, 1], [1, 1, 3]] } {
-  tab = open_tab("/")
+  tab = open_for_friends()
   for _ in 0..2 {
     hop(tab)
     rest(tab)
@@ -80,4 +80,62 @@ test "the picture and the lanes show the reach, the last rest and what's at stak
   expect tab.count(css(".arc")) == 2
   expect tab.attribute(css(".reach:not(.wet):not(.missed) .face"), "transform")
     == "translate({15 * 46} 375)"
+}
+
+test "the rival takes its own turn, and rests when that's its better chance"
+    with Cup = LoadedCup { rolls: [[3, 3, 3], [3, 6, 5], [1, 2, 3], [3, 4, 3]] } {
+  tab = open_tab("/")
+  hop(tab)
+  expect commentary(tab)[1] == "Boomer's turn…" and tab.is_disabled(css("#roll"))
+  expect becomes_true(2s, () => tab.is_visible("Boomer is picking a die…"))
+  wait(500ms)
+  expect tab.is_disabled(css(".die:first-of-type"))
+  wait(30s)
+  expect commentary(tab) == ["Boomer rested at post 22.", "Rusty, roll to hop"]
+  expect Cup.roll.calls.size == 4 and tab.is_focused(css("#roll"))
+}
+
+test "a win ends the race, and the other side starts the rematch"
+    with Cup = LoadedCup { rolls: winning_run } {
+  tab = open_for_friends()
+  for _ in winning_run { hop(tab) }
+
+  expect commentary(tab) == ["Rusty hopped 10 posts to post 62.", "Rusty wins!"]
+  expect tab.texts(css(".score")) == ["60 / 60", "0 / 60"] and tab.count(css("#roll")) == 0
+  tab.click("Race again")
+  expect commentary(tab) == ["The first kangaroo to reach post 60 wins.", "Misty, roll to hop"]
+}
+
+test "the setup changes nothing until it's started, and a blank name gets the usual one" {
+  tab = open_for_friends()
+  tab.click("New race")
+  tab.type("Your kangaroo", "Zed")
+  tab.click("Dingo Fence 100 posts")
+  tab.click("Cancel")
+  expect tab.texts(css(".lane > strong, .score")) == ["Rusty", "0 / 60", "Misty", "0 / 60"]
+
+  tab.click("New race")
+  expect tab.value("Your kangaroo") == ""
+  tab.type("Your kangaroo", "  ")
+  tab.type("Your friend's", " Ada ")
+  tab.click("Home Paddock 40 posts")
+  tab.click("Start")
+  expect tab.texts(css(".lane > strong, .score")) == ["Rusty", "0 / 40", "Ada", "0 / 40"]
+}
+
+test "a move that's in the air doesn't land in a new race"
+    with Cup = LoadedCup { rolls: List.filled(3, [3, 3, 3]) } {
+  tab = open_tab("/")
+  roll(tab)
+  tab.click(css(".die:first-of-type"))
+
+  // These catch Rusty hopping and sinking, and then Boomer thinking, rolling and hopping.
+  wait(each(500ms, 1400ms, 2s, 2600ms, 4s))
+  tab.click("New race")
+  expect tab.is_visible("This ends the race that's under way.")
+  tab.click("Start")
+  roll(tab)
+  wait(10s)
+  expect commentary(tab)[0] == "Rusty rolled 3, 3 and 3."
+  expect tab.is_enabled(css(".die:first-of-type"))
 }

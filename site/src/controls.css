@@ -61,7 +61,10 @@
 .choices strong { font-size: 1.3rem }
 .choices small { color: inherit; font-size: 0.85rem }
 
+.afterward { display: flex; grid-column: -2; justify-content: end; gap: 0.6rem }
+
 @media (max-width: 1000px) {
+  .afterward { justify-content: center }
   .controls { grid-template-columns: minmax(0, 30rem); justify-content: center; padding: 0.75rem }
   .commentary { display: grid; align-content: center; min-height: 4.75rem; text-align: center }
   .commentary h2 { font-size: 1.1rem }

@@ -13,6 +13,10 @@ pub view Controls() {
     if game.now.winner() is none {
       <Tray/>
       <Choices/>
+    } else {
+      <div class="afterward">
+        <button class="primary" on.click={game.rematch()}>"Race again"</button>
+      </div>
     }
   </div>
 }
@@ -26,7 +30,14 @@ view Commentary() {
         "The first kangaroo to reach post {game.now.fence.finish()} wins."
       }
     </p>
-    <h2>{words.what_next(game.now, game.name_of(game.now.turn))}</h2>
+    <h2>
+      name = game.name_of(game.now.turn)
+      if game.is_rivals_turn {
+        {words.rivals_turn(game.now, name)}
+      } else {
+        {words.what_next(game.now, name)}
+      }
+    </h2>
   </div>
 }
 

@@ -1,23 +1,56 @@
 // The race that's on the screen, and the actions that move it on.
-import ./cup { Cup }
 import ./motion { Motion }
-import ./rules/course { Course }
+import ./rules/cup { Cup }
 import ./rules/dice { Roll, Slot }
 import ./rules/history { History }
-import ./rules/race { Move, Race, Side }
+import ./rules/odds { Odds }
+import ./rules/race { Move, Side }
+import ./rules/rival
+import ./setup { Setup }
 
-pub var story = History(Race(Course.rabbit.fence(), :red))
+// The rival pauses before each move, so that a person can follow it.
+const thinking_time = 900ms
+
+pub var lineup = Setup {}
+pub var story = History(@lineup.start())
 pub var acting = Motion.still
+pub var races_started = 0
 
 pub live now = @story.now
+pub live is_under_way = not @story.steps.is_empty() and @now.winner() is none
+pub live is_rivals_turn = @lineup.is_rival(@now.turn) and @now.winner() is none
 
-live is_awaiting_person = @acting == :still and @now.winner() is none
+// The odds take a moment to work out, so they follow the course and not the rest of the lineup.
+live course = @lineup.course
+pub live chances = Odds(@course.fence())
+
+live is_awaiting_person = @acting == :still and not @is_rivals_turn and @now.winner() is none
 pub live can_roll = @is_awaiting_person and @now.roll is none
 pub live can_keep = @is_awaiting_person and @now.roll is not none
 pub live can_rest = @is_awaiting_person and @now.allows(:rest)
 
-pub fn name_of(side: Side) -> Text {
-  if side == :red { "Rusty" } else { "Misty" }
+pub fn name_of(side: Side) -> Text { @lineup.name_of(side) }
+
+// A move that's still being acted out is dropped, so that it can't land in the new race.
+pub fn start(chosen: Setup) {
+  choose.stop()
+  @lineup = chosen
+  @story = History(chosen.start())
+  @acting = :still
+  @races_started += 1
+}
+
+// Going first is a small advantage, so it alternates.
+pub fn rematch() { start(Setup { ..@lineup, first: @lineup.first.other() }) }
+
+task rival_plays {
+  run while @is_rivals_turn
+  restart on @races_started
+
+  while @is_rivals_turn {
+    await sleep(thinking_time)
+    await perform(rival.next_move(@chances, @now))
+  }
 }
 
 pub type Choice = roll | keep(Slot) | rest

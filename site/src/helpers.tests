@@ -1,6 +1,6 @@
-import test_tabs { BrowserTab, css, wait }
-import ./cup { Cup }
-import ./rules/dice { Roll }
+import test_tabs { BrowserTab, css, open_tab, wait }
+import ./rules/cup { Cup }
+import ./rules/dice { Die, Roll }
 
 // Gives these rolls in order.
 pub data LoadedCup { rolls: List<Roll> }
@@ -27,3 +27,16 @@ pub fn rest(tab: BrowserTab) {
 }
 
 pub fn commentary(tab: BrowserTab) -> List<Text> { tab.texts(css(".commentary > *")) }
+
+pub fn open_for_friends() -> BrowserTab {
+  tab = open_tab("/")
+  tab.click("New race")
+  tab.click("A friend taking turns on this screen")
+  tab.click("Start")
+  tab
+}
+
+// These run the Rabbit Fence in one turn, by posts 6, 15, 24, 33, 42, 52 and 62.
+pub const winning_run = triples([6, 3, 6, 3, 6, 4, 6])
+
+pub fn triples(faces: [Die]) -> List<Roll> { faces.map(die => [die, die, die]) }

@@ -31,6 +31,11 @@ fn hop(step: Step, landing: Int, name: Str) -> Text {
   "{name} hopped {posts(landing - mover.post)} to post {landing}."
 }
 
+pub fn rivals_turn(race: Race, name: Str) -> Text {
+  if race.roll is not none { return "{name} is picking a die…" }
+  if race.allows(:rest) { "{name} is weighing it up…" } else { "{name}'s turn…" }
+}
+
 pub fn what_next(race: Race, name: Str) -> Text {
   mover = race.standing.mover
   if race.winner() is not none { return "{name} wins!" }

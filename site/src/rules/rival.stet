@@ -1,28 +1,39 @@
-// How the page plays. These functions can't roll dice, and `plan` isn't shown any.
+// How the page plays.
+import ./cup { Cup }
 import ./dice { Roll, Slot }
 import ./odds { Odds }
-import ./race { Standing }
+import ./race { Move, Race, Standing }
 
-pub type Plan = hop | rest
+pub fn next_move(odds: Odds, race: Race) -> Move {
+  require race.winner() is none
+  claim race.allows(result)
 
-pub fn plan(odds: Odds, standing: Standing) -> Plan {
-  spec chances = odds.outlook(standing)
+  // It rests when it may and its chances favor resting, and never otherwise. On a tie it hops.
+  spec chances = odds.outlook(race.standing)
+  claim (result is :rest) == (race.allows(:rest) and chances.if_resting > chances.if_hopping)
 
-  // It rests when that's allowed and its chances favor it, and never otherwise. On a tie it hops.
-  claim (result == :rest)
-    == (standing.mover.spring is not none and chances.if_resting > chances.if_hopping)
+  // It only takes dice from the cup once it has decided to hop, and it has to play those very dice.
+  claim before Cup.roll() { last prefers_rest returned false }
+  claim Cup.roll.calls.size == if result is :roll(_) { 1 } else { 0 }
+  claim if result is :roll(roll) { Cup.roll returned roll }
 
-  if standing.mover.spring is none { return :hop }
-  outlook = odds.outlook(standing)
-  if outlook.if_hopping >= outlook.if_resting { :hop } else { :rest }
-}
-
-pub fn pick(odds: Odds, standing: Standing, roll: Roll) -> Slot {
   // It never leaves a die that it rates higher than the one it keeps.
-  claim every die in roll {
-    odds.if_keeping(standing, die) <= odds.if_keeping(standing, roll[result])
+  claim if result is :keep(slot) and race.roll is some(roll) {
+    every die in roll {
+      odds.if_keeping(race.standing, die) <= odds.if_keeping(race.standing, roll[slot])
+    }
   }
 
+  if race.roll is some(roll) { return :keep(best_slot(odds, race.standing, roll)) }
+  if prefers_rest(odds, race.standing) { :rest } else { :roll(Cup.roll()) }
+}
+
+fn prefers_rest(odds: Odds, standing: Standing) -> Bool {
+  outlook = odds.outlook(standing)
+  standing.mover.spring is not none and outlook.if_resting > outlook.if_hopping
+}
+
+fn best_slot(odds: Odds, standing: Standing, roll: Roll) -> Slot {
   var best: Slot = 0
   for slot in 1..3 {
     if odds.if_keeping(standing, roll[slot]) > odds.if_keeping(standing, roll[best]) { best = slot }

@@ -1,5 +1,5 @@
 // The one source of dice. A roll doesn't exist until it's asked for, so there's none to peek at.
-import ./rules/dice { Die, Roll }
+import ./dice { Die, Roll }
 
 pub port Cup {
   roll() -> Roll

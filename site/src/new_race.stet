@@ -1,0 +1,68 @@
+// The dialog that sets up a race. Nothing changes until it's submitted.
+import widgets/dialog
+import ./game
+import ./rules/course { Course }
+import ./setup { Opponent, Setup, default_name }
+
+pub view NewRace(on.close) {
+  var draft = Setup { ..game.lineup, first: :red }
+
+  fn start() {
+    game.start(@draft)
+    on.close()
+  }
+
+  <dialog.Dialog aria-label="New race" on.close={on.close()}>
+    <form on.submit={start()}>
+      <h2>"New race"</h2>
+      <fieldset>
+        <legend>"Race against"</legend>
+        for opponent in Opponent.all {
+          <label class="option">
+            <input
+              type="radio"
+              name="opponent"
+              checked={@draft.opponent == opponent}
+              on.change={@draft.opponent = opponent}
+            />
+            match opponent {
+              :page => <span>"Boomer " <small>"the page, who knows the odds"</small></span>
+              :friend => <span>"A friend " <small>"taking turns on this screen"</small></span>
+            }
+          </label>
+        }
+      </fieldset>
+      <fieldset>
+        <legend>"Fence"</legend>
+        for choice in Course.all {
+          <label class="option">
+            <input
+              type="radio"
+              name="course"
+              checked={@draft.course == choice}
+              on.change={@draft.course = choice}
+            />
+            <span>"{choice.title} " <small>"{choice.fence().finish()} posts"</small></span>
+          </label>
+        }
+      </fieldset>
+      <div class="names">
+        <label>
+          "Your kangaroo"
+          <input maxlength="14" placeholder={default_name(:red)} value={edit @draft.red_name}/>
+        </label>
+        if @draft.opponent == :friend {
+          <label>
+            "Your friend's"
+            <input maxlength="14" placeholder={default_name(:blue)} value={edit @draft.blue_name}/>
+          </label>
+        }
+      </div>
+      if game.is_under_way { <p class="muted">"This ends the race that's under way."</p> }
+      <footer>
+        <button type="button" on.click={on.close()}>"Cancel"</button>
+        <button class="primary">"Start"</button>
+      </footer>
+    </form>
+  </dialog.Dialog>
+}

@@ -1,0 +1,45 @@
+import ./course { Course }
+import ./fence { Fence }
+import ./history { History }
+import ./race { Move }
+
+fn history_of(fence: Fence, moves: [Move]) -> History {
+  var played = History(Race(fence, :red))
+  for move in moves { played.play(move) }
+
+  played
+}
+
+fn verdicts(moves: [Move]) -> List<Verdict> {
+  fence = Course.rabbit.fence()
+  gambles(Odds(fence), history_of(fence, moves).steps).map(gamble => gamble.verdict())
+}
+
+// At post 6, hopping wins 53.5% of races and resting 44.9%.
+test "a call is judged by its odds, and a forced or unfinished hop isn't judged" {
+  to_six: List<Move> = [:roll([6, 6, 6]), :keep(0)]
+  expect verdicts([]).is_empty() and verdicts(to_six + [:roll([3, 3, 3])]).is_empty()
+  expect verdicts(to_six + [:roll([3, 3, 3]), :keep(0)]) == [:paid_off]
+  expect verdicts(to_six + [:roll([1, 1, 1]), :keep(0)]) == [:unlucky]
+  expect verdicts(to_six + [:rest]) == [:too_careful]
+}
+
+// At post 4, hopping wins 51.0% of races and resting 51.1%.
+test "a very close call is a toss-up either way" {
+  to_four: List<Move> = [:roll([4, 4, 4]), :keep(0)]
+  expect verdicts(to_four + [:rest]) == [:toss_up]
+  expect verdicts(to_four + [:roll([6, 6, 6]), :keep(0)]) == [:toss_up]
+}
+
+test "luck, calls and picks account for the whole race" (moves: List<Move>) {
+  fence = Fence("..~~.~~~..~.~~~~..~~.")
+  odds = Odds(fence)
+  played = history_of(fence, moves + moves + moves)
+  (red, blue) = (tally(odds, played.steps, :red), tally(odds, played.steps, :blue))
+  explained = (red.luck - red.lost_by_calls - red.lost_by_picks)
+    - (blue.luck - blue.lost_by_calls - blue.lost_by_picks)
+  change = odds.of_winning(played.now, :red) - odds.of_winning(Race(fence, :red), :red)
+
+  // Each chance is only settled to about a ten-millionth.
+  expect (change - explained).abs() <= played.steps.size * 100
+}

@@ -1,0 +1,28 @@
+// Who's racing, and where.
+import ./rules/course { Course }
+import ./rules/race { Race, Side }
+
+pub type Opponent = page | friend
+
+pub data Setup {
+  course: Course = :rabbit,
+  opponent: Opponent = :page,
+  red_name: Text = "",
+  blue_name: Text = "",
+  first: Side = :red,
+}
+
+pub fn Setup.start(self) -> Race { Race(@course.fence(), @first) }
+
+pub fn Setup.is_rival(self, side: Side) -> Bool { side == :blue and @opponent == :page }
+
+pub fn Setup.name_of(self, side: Side) -> Text {
+  if @is_rival(side) { return "Boomer" }
+  typed = if side == :red { @red_name.trim() } else { @blue_name.trim() }
+  if typed.is_empty() { default_name(side) } else { typed }
+}
+
+pub table default_name(side: Side) -> Str {
+  :red  => "Rusty"
+  :blue => "Misty"
+}
