@@ -31,13 +31,16 @@ main {
 .masthead { display: flex; align-items: center; gap: 0.5rem }
 .masthead h1 { flex: 1; font-size: clamp(1.15rem, 4.6vw, 1.9rem); font-weight: 700 }
 
-.board {
+.board, .panel {
   overflow: clip;
   border: 1px solid var(--line);
   border-radius: 18px;
   background: var(--panel);
   box-shadow: 0 10px 30px -18px #4d261699;
 }
+
+.panel { display: grid; grid-template-columns: minmax(0, 1fr); gap: 1.25rem; padding: clamp(0.9rem, 2.5vw, 1.5rem); outline: none }
+.panel h2 { font-size: 1.35rem; font-weight: 700 }
 
 @media (max-width: 700px) {
   main { gap: 0.6rem; padding: 0.6rem 0.5rem 2rem }

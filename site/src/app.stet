@@ -1,3 +1,4 @@
+import ./afterward/afterward { Afterward }
 import ./controls { Controls }
 import ./rules/cup { Cup, FairCup }
 import ./game
@@ -20,6 +21,7 @@ view Page() {
       <Scene race={game.now} motion={game.acting}/>
       <Controls/>
     </div>
+    if game.now.winner() is not none { <Afterward/> }
     if @is_setting_up { <NewRace on.close={@is_setting_up = false}/> }
   </main>
 }

@@ -15,10 +15,16 @@ pub view Controls() {
       <Choices/>
     } else {
       <div class="afterward">
-        <button class="primary" on.click={game.rematch()}>"Race again"</button>
+        <button class="primary" autofocus on.click={show_gambles()}>"See the gambles"</button>
+        <button on.click={game.rematch()}>"Race again"</button>
       </div>
     }
   </div>
+}
+
+fn show_gambles() {
+  Window.focus("afterward")
+  Window.scroll_to("afterward")
 }
 
 view Commentary() {

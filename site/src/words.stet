@@ -1,7 +1,9 @@
 // The sentences that tell the race.
+import ./rules/chance
 import ./rules/dice
 import ./rules/history { Step }
 import ./rules/race { Race }
+import ./rules/review { Outcome }
 
 pub fn posts(count: Int) -> Text { count.with_noun("post", "posts") }
 
@@ -45,4 +47,20 @@ pub fn what_next(race: Race, name: Str) -> Text {
   }
 
   if race.allows(:rest) { "{name}, hop on or rest?" } else { "{name}, roll to hop" }
+}
+
+// A chance, or a difference between two, in percentage points.
+pub fn points(amount: Int) -> Text { (F64(amount.abs()) / F64(chance.one_percent)).to_fixed(1) }
+
+pub fn signed_points(amount: Int) -> Text {
+  size = points(amount)
+  if size == "0.0" { size } else if amount < 0 { "−{size}" } else { "+{size}" }
+}
+
+expect [-12_600_000, -100, 0, 85_690_000].map(signed_points) == ["−1.3", "0.0", "0.0", "+8.6"]
+
+pub table deed(outcome: Outcome) -> Str {
+  :landed => "Hopped and landed"
+  :fell   => "Hopped and fell"
+  :rested => "Rested"
 }

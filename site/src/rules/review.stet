@@ -63,7 +63,7 @@ pub fn gambles(odds: Odds, steps: [Step]) -> List<Gamble> {
 }
 
 // A roll has no outcome until the next step keeps one of its dice.
-fn outcome_of(step: Step, next: Step?) -> Outcome? {
+fn outcome_of(step: Step, next: read Step?) -> Outcome? {
   if step.move is :rest { return :rested }
   if (try next).after.turn == step.before.turn { :landed } else { :fell }
 }

@@ -1,7 +1,4 @@
 /* It's late afternoon on a light page, and a moonlit night on a dark one. */
-.sky-high { stop-color: light-dark(#8fc9d6, #10162f) }
-.sky-middle { stop-color: light-dark(#fbe6b8, #2c2c58) }
-.sky-low { stop-color: light-dark(#fbc486, #7a4a68) }
 .star { fill: light-dark(transparent, #fff9) }
 .sun { fill: light-dark(#fffbe6, #f3eed8) }
 .glow { fill: light-dark(#fffbe666, #f3eed814) }

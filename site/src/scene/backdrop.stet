@@ -2,14 +2,6 @@
 import ./layout
 
 pub view Backdrop(scrolled: Int) {
-  <defs>
-    <linearGradient id="sky" x2="0" y2="1">
-      <stop class="sky-high" offset="0"/>
-      <stop class="sky-middle" offset="0.55"/>
-      <stop class="sky-low" offset="1"/>
-    </linearGradient>
-  </defs>
-  <rect fill="url(#sky)" width={layout.width} height="250"/>
   for star in 1..40 {
     <circle
       class="star"

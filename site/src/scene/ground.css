@@ -16,6 +16,6 @@ text { font-weight: 700; text-anchor: middle; dominant-baseline: central }
 .post-number { fill: #4d2f1c; font-size: 14px }
 .banner-text { fill: #fff6e2; font-size: 21px; letter-spacing: 2px }
 
-@media (max-width: 700px) {
+@container (max-width: 700px) {
   .post-number { font-size: 20px }
 }

@@ -10,27 +10,29 @@ import ./reach { Reach }
 pub view Scene(race: Race, motion: Motion) {
   live scrolled = x_of(race.standing.mover.post)
 
-  <svg
-    class="scene"
-    viewBox="0 0 {layout.width} {layout.height}"
-    preserveAspectRatio="xMinYMax slice"
-    role="img"
-    aria-label={describe(race)}
-  >
-    <Backdrop scrolled={@scrolled}/>
-    <g class="lead-in">
-      <g class="sliding" style.translate="{-@scrolled}px">
-        <Ground fence={race.fence}/>
-        for side in Side.all {
-          <RestFlag side={side} post={race.kangaroo(side).last_rest}/>
-        }
-        if motion == :still and race.winner() is none { <Reach race={race}/> }
-        for side in [race.turn.other(), race.turn] {
-          <Racer race={race} side={side} motion={motion}/>
-        }
+  <div class="frame">
+    <svg
+      class="scene"
+      viewBox="0 0 {layout.width} {layout.height}"
+      preserveAspectRatio="xMinYMax slice"
+      role="img"
+      aria-label={describe(race)}
+    >
+      <Backdrop scrolled={@scrolled}/>
+      <g class="lead-in">
+        <g class="sliding" style.translate="{-@scrolled}px">
+          <Ground fence={race.fence}/>
+          for side in Side.all {
+            <RestFlag side={side} post={race.kangaroo(side).last_rest}/>
+          }
+          if motion == :still and race.winner() is none { <Reach race={race}/> }
+          for side in [race.turn.other(), race.turn] {
+            <Racer race={race} side={side} motion={motion}/>
+          }
+        </g>
       </g>
-    </g>
-  </svg>
+    </svg>
+  </div>
 }
 
 view RestFlag(side: Side, post: Int) {

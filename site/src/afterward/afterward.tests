@@ -1,0 +1,73 @@
+import test_tabs { BrowserTab, css }
+import ../helpers { LoadedCup, hop, open_for_friends, rest, triples }
+import ../rules/cup { Cup }
+
+with test_tabs
+with Cup = LoadedCup { rolls: triples([6, 3, 5, 6, 3, 4, 3, 4, 6, 3, 5, 5, 3, 3, 6]) }
+
+// This race has every clear verdict in it. The chances that these tests expect were worked out by a
+// separate program.
+fn finished_race() -> BrowserTab {
+  tab = open_for_friends()
+  for hops in [3, 1] {
+    for _ in 0..hops { hop(tab) }
+    rest(tab)
+  }
+
+  for _ in 0..10 { hop(tab) }
+  expect tab.count(css("#afterward")) == 0
+  hop(tab)
+  tab
+}
+
+test "the chart has each gamble's verdict and edge" {
+  tab = finished_race()
+  tab.click("See the gambles")
+  expect tab.is_focused(css("#afterward"))
+  expect List.filled_by(12, i => tab.name_of(css(".gamble:nth-of-type({i + 1})"))) == [
+    "1. Rusty at post 6: Worth it",
+    "2. Rusty at post 15: Worth it",
+    "3. Rusty at post 23: Wise rest",
+    "4. Misty at post 6: Too careful",
+    "5. Rusty at post 26: Worth it",
+    "6. Rusty at post 33: Worth it, but splashed",
+    "7. Misty at post 10: Worth it",
+    "8. Misty at post 20: Not worth it",
+    "9. Rusty at post 28: Worth it",
+    "10. Rusty at post 38: Got away with it",
+    "11. Rusty at post 46: Got away with it",
+    "12. Rusty at post 52: Worth it",
+  ]
+  expect tab.texts(css(".edge")).join(" ")
+    == "+8.6 +12.4 −3.0 +8.9 +31.3 +23.3 +16.8 −10.9 +8.7 −1.0 −8.0 +8.9"
+  expect tab.texts(css(".gamble:has(.wrong) .edge")) == ["+8.9", "−10.9", "−1.0", "−8.0"]
+  expect tab.texts(css(".gamble:has(.did-fell) .edge")) == ["+23.3", "−10.9"]
+  expect tab.texts(css(".gamble.side-blue .edge")) == ["+8.9", "+16.8", "−10.9"]
+}
+
+test "bars are drawn to one scale, up or down from one line" {
+  tab = finished_race()
+  bars = tab.bounding_boxes(css(".bar"))
+  (up, down) = (bars[4], bars[7])
+  expect (up.y + up.height - down.y).abs() < 1.0
+  expect (up.height / down.height - 31.3 / 10.9).abs() < 0.05
+}
+
+test "the close-up opens on the costliest call, and follows the picked bar" {
+  tab = finished_race()
+  expect tab.texts(css(".moment :is(h3, p, b)")) == [
+    "Misty at post 20 Not worth it",
+    "With a spring of 6, 14 posts at stake and a ditch risk of 58%, Misty hopped on and fell in. "
+      + "Rusty was at post 23.",
+    "wins 33.6%",
+    "wins 44.5%",
+  ]
+
+  tab.click("3. Rusty at post 23: Wise rest")
+  expect tab.texts(css(".moment b")) == ["wins 61.1%", "wins 64.1%"]
+  expect tab.is_visible("Resting (chosen)")
+  expect tab.name_of(css(".moment .scene")).starts_with("The fence at post 23.")
+
+  tab.click("Race again")
+  expect tab.count(css("#afterward")) == 0
+}
