@@ -18,6 +18,8 @@
 .side-blue { --side: light-dark(#46609f, #8aa5e6); --side-text: light-dark(#3c5593, #a3b9ee) }
 
 html, body { background: var(--paper) }
+h1, h2, h3, p, dt, dd { margin: 0 }
+hgroup p { margin-top: 0.3rem }
 
 main {
   display: grid;

@@ -1,10 +1,12 @@
-import test_tabs { becomes_true, css, open_tab, wait }
-import ./helpers { LoadedCup, commentary, hop, open_for_friends, rest, roll, winning_run }
+import test_tabs { becomes_true, css, wait }
+import ./helpers {
+  LoadedCup, commentary, hop, open_for_friends, open_page, rest, roll, winning_run,
+}
 
 with test_tabs
 
 test "the page opens on a numbered fence, with its ditches and two kangaroos" {
-  tab = open_tab("/")
+  tab = open_page()
   expect tab.texts(css(".post-number")) == List.filled_by(60, post => "{post}")
   expect tab.count(css(".ditch")) == 14 and tab.count(css(".racer")) == 2
 }
@@ -84,7 +86,7 @@ test "the picture and the lanes show the reach, the last rest and what's at stak
 
 test "the rival takes its own turn, and rests when that's its better chance"
     with Cup = LoadedCup { rolls: [[3, 3, 3], [3, 6, 5], [1, 2, 3], [3, 4, 3]] } {
-  tab = open_tab("/")
+  tab = open_page()
   hop(tab)
   expect commentary(tab)[1] == "Boomer's turn…" and tab.is_disabled(css("#roll"))
   expect becomes_true(2s, () => tab.is_visible("Boomer is picking a die…"))
@@ -125,7 +127,7 @@ test "the setup changes nothing until it's started, and a blank name gets the us
 
 test "a move that's in the air doesn't land in a new race"
     with Cup = LoadedCup { rolls: List.filled(3, [3, 3, 3]) } {
-  tab = open_tab("/")
+  tab = open_page()
   roll(tab)
   tab.click(css(".die:first-of-type"))
 

@@ -28,8 +28,15 @@ pub fn rest(tab: BrowserTab) {
 
 pub fn commentary(tab: BrowserTab) -> List<Text> { tab.texts(css(".commentary > *")) }
 
-pub fn open_for_friends() -> BrowserTab {
+// The page uses no frames, and waiting is quicker with few of them.
+pub fn open_page() -> BrowserTab {
   tab = open_tab("/")
+  tab.set_frame_rate(1)
+  tab
+}
+
+pub fn open_for_friends() -> BrowserTab {
+  tab = open_page()
   tab.click("New race")
   tab.click("A friend taking turns on this screen")
   tab.click("Start")

@@ -1,9 +1,13 @@
 import test_tabs { BrowserTab, css }
 import ../helpers { LoadedCup, hop, open_for_friends, rest, triples }
 import ../rules/cup { Cup }
+import ../rules/dice { Roll }
 
 with test_tabs
-with Cup = LoadedCup { rolls: triples([6, 3, 5, 6, 3, 4, 3, 4, 6, 3, 5, 5, 3, 3, 6]) }
+with Cup = LoadedCup { rolls: first_turn + triples([6, 3, 4, 3, 4, 6, 3, 5, 5, 3, 3, 6]) }
+
+// Rusty keeps the 5 from the last of these, though it isn't the best die.
+const first_turn: List<Roll> = [[6, 4, 3], [3, 3, 3], [5, 6, 1]]
 
 // This race has every clear verdict in it. The chances that these tests expect were worked out by a
 // separate program.
@@ -70,4 +74,27 @@ test "the close-up opens on the costliest call, and follows the picked bar" {
 
   tab.click("Race again")
   expect tab.count(css("#afterward")) == 0
+}
+
+test "the scorecards and the line tell luck from judgment" {
+  tab = finished_race()
+  expect tab.texts(css(".scorecard.side-red dd")) == ["7 of 9", "−9.0", "−1.4", "+36.6"]
+  expect tab.texts(css(".scorecard.side-blue dd")) == ["1 of 3", "−19.8", "0.0", "+0.7"]
+
+  // The line is drawn downward from 100%.
+  line = tab.attribute(css(".swings polyline"), "points") else panic("the line has no points")
+  expect line.starts_with("0,45.3 1,46.5 2,46.5 3,35.3 4,35.3 5,34.5 6,35.9 7,35.9 8,34.9 ")
+  expect line.ends_with(" 28,12.9 29,1.3 30,1.3 31,0.0 32,0.0")
+
+  // Nine hops of two moves each, and two rests, came before Misty's costliest call.
+  expect tab.attribute(css(".swings .marked"), "d") == "M 20 0 V 100"
+}
+
+test "the table has the figures of each gamble" {
+  tab = finished_race()
+  tab.click("Every gamble in figures")
+  cells = tab.texts(css("tbody td"))
+  expect cells.size == 12 * 9
+  expect cells[7 * 9..8 * 9].join("|")
+    == "8|Misty|20|14|58%|33.6%|44.5%|Hopped and fell|Not worth it"
 }

@@ -57,6 +57,14 @@
 .legend li { display: flex; align-items: center; gap: 0.35rem; margin: 0 }
 .swatch { width: 0.8rem; height: 0.8rem; border-radius: 3px; background: var(--side) }
 
+/* A narrow screen has thin bars, and a figure only on the picked one. */
 @media (max-width: 700px) {
-  .gamble-chart { grid-template-columns: 3.4rem minmax(0, 1fr); font-size: 0.75rem }
+  .gamble-chart { grid-template-columns: minmax(0, 1fr); font-size: 0.78rem }
+  .axis { display: flex; justify-content: space-around; height: auto }
+  .bars { padding-inline: 0.5rem }
+  .gamble { flex-basis: 1rem; min-width: 0 }
+  .gamble[aria-pressed=true] { background: color-mix(in srgb, var(--side) 22%, transparent); box-shadow: none }
+  .gamble[aria-pressed=false] .edge { display: none }
+  .outcome { font-size: 0.8rem }
+  .mark { font-size: 0.65rem }
 }

@@ -78,13 +78,18 @@ pub fn tally(odds: Odds, steps: [Step], side: Side) -> Tally {
     calls: calls.size,
     sound_calls: calls.count(gamble => gamble.verdict().is_sound),
     lost_by_calls: calls.sum(gamble => gamble.cost()),
-    lost_by_picks: -own.filter(step => step.move is :keep(_)).sum(step => gain(odds, step)),
-    luck: own.filter(step => step.move is :roll(_)).sum(step => gain(odds, step)),
+    lost_by_picks: own.filter(step => step.move is :keep(_)).sum(step => cost_of_pick(odds, step)),
+    luck: own.filter(step => step.move is :roll(_)).sum(step => luck_of_roll(odds, step)),
   }
 }
 
-fn gain(odds: Odds, step: Step) -> Int {
-  odds.of_winning(step.after, step.before.turn) - odds.of_winning(step.before, step.before.turn)
+fn cost_of_pick(odds: Odds, step: Step) -> Int {
+  odds.of_winning(step.before, step.before.turn) - odds.of_winning(step.after, step.before.turn)
+}
+
+// A roll is compared with the average roll, so that a poor call to hop doesn't pass for bad luck.
+fn luck_of_roll(odds: Odds, step: Step) -> Int {
+  odds.of_winning(step.after, step.before.turn) - odds.outlook(step.before.standing).if_hopping
 }
 
 // One side's chance of winning before each step, and after the last.

@@ -1,4 +1,6 @@
+import random
 import ./course { Course }
+import ./dice { Roll }
 import ./fence { Fence }
 import ./history { History }
 import ./race { Move }
@@ -31,10 +33,23 @@ test "a very close call is a toss-up either way" {
   expect verdicts(to_four + [:roll([6, 6, 6]), :keep(0)]) == [:toss_up]
 }
 
-test "luck, calls and picks account for the whole race" (moves: List<Move>) {
-  fence = Fence("..~~.~~~..~.~~~~..~~.")
+// Both sides play at random to the finish, and so make every kind of mistake.
+fn careless_race(fence: Fence, seed: u8) -> History {
+  var played = History(Race(fence, :red)), generator = random.new(seed)
+  while played.now.winner() is none {
+    var roll: Roll = [1, 1, 1]
+    for edit die in roll { die = generator.below(6) + 1 }
+    moves = [Move.roll(roll), :keep(generator.below(3)), :rest]
+    played.play(moves[generator.below(3)])
+  }
+
+  played
+}
+
+test "luck, calls and picks account for the whole race" (seed: u8) {
+  fence = Course.paddock.fence()
   odds = Odds(fence)
-  played = history_of(fence, moves + moves + moves)
+  played = careless_race(fence, seed)
   (red, blue) = (tally(odds, played.steps, :red), tally(odds, played.steps, :blue))
   explained = (red.luck - red.lost_by_calls - red.lost_by_picks)
     - (blue.luck - blue.lost_by_calls - blue.lost_by_picks)

@@ -1,14 +1,13 @@
 .frame { container-type: inline-size }
 
 .scene {
+  --sky-high: light-dark(#8fc9d6, #10162f);
+  --sky-middle: light-dark(#fbe6b8, #2c2c58);
+  --sky-low: light-dark(#fbc486, #7a4a68);
   display: block;
   width: 100%;
   aspect-ratio: 3;
-  background: linear-gradient(
-    light-dark(#8fc9d6, #10162f),
-    light-dark(#fbe6b8, #2c2c58) 35%,
-    light-dark(#fbc486, #7a4a68) 62%
-  );
+  background: linear-gradient(var(--sky-high), var(--sky-middle) 35%, var(--sky-low) 62%);
 }
 
 .scene :global(.sliding) { transition: translate 600ms ease-in-out }
