@@ -1,4 +1,5 @@
 // The race that's on the screen, and the actions that move it on.
+import storage
 import ./motion { Motion }
 import ./rules/cup { Cup }
 import ./rules/dice { Roll, Slot }
@@ -6,15 +7,19 @@ import ./rules/history { History }
 import ./rules/odds { Odds }
 import ./rules/race { Move, Side }
 import ./rules/rival
+import ./saved { SavedRace }
 import ./setup { Setup }
 
 // The rival pauses before each move, so that a person can follow it.
 const thinking_time = 900ms
 
-pub var lineup = Setup {}
-pub var story = History(@lineup.start())
+// This is only read as the page opens, so that two tabs can't move each other's kangaroos.
+live last_race = storage.slot("race", SavedRace {})
+
+pub var lineup = @last_race.value.lineup
+pub var story = @last_race.value.replay()
 pub var acting = Motion.still
-pub var races_started = 0
+var races_started = 0
 
 pub live now = @story.now
 pub live is_under_way = not @story.steps.is_empty() and @now.winner() is none
@@ -38,6 +43,7 @@ pub fn start(chosen: Setup) {
   @story = History(chosen.start())
   @acting = :still
   @races_started += 1
+  save()
 }
 
 // Going first is a small advantage, so it alternates.
@@ -76,6 +82,7 @@ fn perform(move: Move) {
   @acting = :still
 }
 
+// A roll is saved before it's seen, so that reloading the page can't buy another.
 fn throw_dice(roll: Roll) {
   play(:roll(roll))
   @acting = :rolling
@@ -99,4 +106,11 @@ fn doze() {
   play(:rest)
 }
 
-fn play(move: Move) { @story.play(move) }
+fn play(move: Move) {
+  @story.play(move)
+  save()
+}
+
+fn save() {
+  @last_race.set(SavedRace { lineup: @lineup, moves: @story.steps.map(step => step.move) })
+}

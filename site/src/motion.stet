@@ -1,4 +1,4 @@
-// A move is acted out before it's played. This is what's being acted out at the moment.
+// What the page is acting out at the moment. A hop or a rest only counts once that's over.
 import ./rules/dice { Slot }
 
 pub type Motion = still | rolling | hopping(Slot) | sinking(Slot) | dozing

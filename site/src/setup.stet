@@ -1,8 +1,10 @@
 // Who's racing, and where.
+import json { Json }
 import ./rules/course { Course }
 import ./rules/race { Race, Side }
 
 pub type Opponent = page | friend
+pub Opponent is Json
 
 pub data Setup {
   course: Course = :rabbit,
@@ -11,6 +13,8 @@ pub data Setup {
   blue_name: Text = "",
   first: Side = :red,
 }
+
+pub Setup is Json
 
 pub fn Setup.start(self) -> Race { Race(@course.fence(), @first) }
 

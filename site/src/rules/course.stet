@@ -1,5 +1,6 @@
 // The fences that people can race along. They were picked from thousands for having close calls,
 // and for being riskier, on average, the more spring a kangaroo has.
+import json { Json }
 import ./fence { Fence }
 
 pub table Course | title: Str {
@@ -7,6 +8,8 @@ pub table Course | title: Str {
   rabbit         | "Rabbit Fence"
   dingo          | "Dingo Fence"
 }
+
+pub Course is Json
 
 table sketch(course: Course) -> Str {
   :paddock => "...~..~.~~~.~~~~.~~.~..~..~~~~.~~~~.~..."

@@ -1,9 +1,11 @@
 // A race between two kangaroos. One hops until it rests or falls, and then it's the other's turn.
+import json { Json }
 import ./dice { Die, Roll, Slot }
 import ./fence { Fence, Post }
 import ./kangaroo { Kangaroo, resting_at }
 
 pub type Side = red | blue
+pub Side is Json
 
 pub fn Side.other(self) -> Side {
   if self == :red { :blue } else { :red }
@@ -11,6 +13,7 @@ pub fn Side.other(self) -> Side {
 
 // A hop takes two moves: the dice are rolled, and then one of them is kept.
 pub type Move = roll(Roll) | keep(Slot) | rest
+pub Move is Json
 
 // Where the two kangaroos are. A turn always ends at a rest, so a post says all that there is to
 // know about the one that's waiting.

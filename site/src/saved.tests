@@ -1,0 +1,55 @@
+import test_tabs { css, wait }
+import ./helpers { LoadedCup, commentary, hop, open_for_friends, open_page, roll, triples }
+import ./rules/cup { Cup }
+
+with test_tabs
+
+test "a reload keeps the race, and doesn't get anyone out of a bad roll"
+    with Cup = LoadedCup { rolls: [[6, 1, 1], [1, 2, 4]] } {
+  tab = open_for_friends()
+  hop(tab)
+  tab.click(css("#roll"))
+  tab.reload()
+  expect commentary(tab) == ["Rusty rolled 1, 2 and 4.", "All ditches! Rusty, pick your splash"]
+  expect tab.is_visible("Misty") and tab.is_visible("Spring 6")
+}
+
+test "the rival carries on after a reload" with Cup = LoadedCup { rolls: triples([3, 4]) } {
+  tab = open_page()
+  hop(tab)
+  wait(1s)
+  tab.reload()
+  wait(5s)
+  expect commentary(tab) == ["Boomer rested at post 4.", "Rusty, roll to hop"]
+}
+
+test "a damaged save, or one with illegal moves, gives a fresh race" {
+  tab = open_page()
+  tab.store(
+    :local,
+    "race",
+    each("nonsense", `{"moves":[{"roll":[9,9,9]}]}`, `{"moves":["rest",{"keep":1}]}`),
+  )
+  tab.reload()
+  expect commentary(tab) == ["The first kangaroo to reach post 60 wins.", "Rusty, roll to hop"]
+}
+
+test "two tabs each run their own race at the same time"
+    with Cup = LoadedCup { rolls: [[2, 4, 6], [2, 4, 6]] } {
+  (first, second) = (open_page(), open_page())
+  roll(first)
+  roll(second)
+  first.click(css(".die:nth-of-type(1)"))
+  second.click(css(".die:nth-of-type(3)"))
+  wait(1s)
+  expect commentary(first)[0] == "Rusty hopped 2 posts to post 2."
+  expect commentary(second)[0] == "Rusty hopped 6 posts to post 6."
+}
+
+test "a race goes on when it can't be saved" with Cup = LoadedCup { rolls: triples([6, 3]) } {
+  tab = open_page()
+  tab.set_storage_full(true)
+  hop(tab)
+  hop(tab)
+  expect commentary(tab)[0] == "Rusty hopped 9 posts to post 15."
+}
