@@ -30,8 +30,8 @@ main {
   padding: 1rem 1.25rem 3rem;
 }
 
-.masthead { display: flex; align-items: center; gap: 0.5rem }
-.masthead h1 { flex: 1; font-size: clamp(1.15rem, 4.6vw, 1.9rem); font-weight: 700 }
+.masthead { display: flex; flex-wrap: wrap; align-items: center; justify-content: space-between; gap: 0.25rem 1rem }
+.masthead h1 { flex: 1; font-size: clamp(1.5rem, 4vw, 1.9rem); font-weight: 700 }
 
 .board, .panel {
   overflow: clip;
@@ -45,6 +45,7 @@ main {
 .panel h2 { font-size: 1.35rem; font-weight: 700 }
 
 @media (max-width: 700px) {
+  .masthead h1 { flex-basis: 100%; text-align: center }
   main { gap: 0.6rem; padding: 0.6rem 0.5rem 2rem }
 }
 

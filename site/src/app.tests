@@ -141,3 +141,33 @@ test "a move that's in the air doesn't land in a new race"
   expect commentary(tab)[0] == "Rusty rolled 3, 3 and 3."
   expect tab.is_enabled(css(".die:first-of-type"))
 }
+
+test "the keys make moves, but only a person's legal ones"
+    with Cup = LoadedCup { rolls: [[1, 6, 2], [3, 4, 5]] } {
+  tab = open_page()
+  for key in ["r", "1", "h", "h", "r", "enter", "2"] {
+    tab.press(key)
+    wait(700ms)
+  }
+
+  expect commentary(tab)[0] == "Rusty hopped 6 posts to post 6."
+  tab.press("r")
+  expect becomes_true(2s, () => tab.is_visible("Boomer is picking a die…"))
+  wait(500ms)
+  tab.press("1")
+  wait(4s)
+  expect commentary(tab)[0] == "Boomer rested at post 4."
+}
+
+test "the odds show only when they're asked for" with Cup = LoadedCup { rolls: [[6, 4, 3]] } {
+  tab = open_page()
+  roll(tab)
+  expect tab.texts(css(".die small")) == ["then 58% risk", "then 30% risk", "back to 0"]
+  tab.click("Show the odds")
+  tab.reload()
+  expect tab.texts(css(".die small")) == ["wins 53.5%", "wins 51.1%", "back to 0"]
+  tab.press("1")
+  wait(1s)
+  expect tab.texts(css(".choices small"))
+    == ["58% ditch risk", "wins 53.5%", "save 6 posts", "wins 44.9%"]
+}

@@ -47,7 +47,7 @@
   place-content: center;
   gap: 0;
   height: auto;
-  min-height: 4.75rem;
+  min-height: 5.25rem;
   padding: 0.5rem;
   border: 2px solid var(--side);
   border-radius: 14px;

@@ -1,6 +1,8 @@
 // The dice and the buttons under the picture.
 import ./die_face { DieFace }
 import ./game
+import ./preferences
+import ./rules/chance { Chance }
 import ./rules/dice { Die, Slot }
 import ./rules/race { Race }
 import ./words
@@ -95,10 +97,22 @@ fn describe_keeping(race: Race, die: Die) -> (Text, Text) {
   landed = race.standing.mover.after_hop(die, race.fence)
   if race.fence.is_ditch(landing) { return ("Ditch", "back to {landed.post}") }
   if landing >= race.fence.finish() { return ("Home!", "wins the race") }
+  if preferences.shows_odds {
+    return ("Post {landing}", wins(game.chances.if_keeping(race.standing, die)))
+  }
+
   ("Post {landing}", "then {words.risk(landed.doomed_rolls(race.fence))} risk")
 }
 
+fn wins(chance: Chance) -> Text { "wins {words.points(chance)}%" }
+
 view Choices() {
+  live outlook = if preferences.shows_odds and game.can_rest {
+    game.chances.outlook(game.now.standing)
+  } else {
+    none
+  }
+
   live doomed = @mover.doomed_rolls(game.now.fence)
 
   <div class="choices">
@@ -109,15 +123,17 @@ view Choices() {
       on.click={game.choose(:roll)}
     >
       <strong>
-        if @mover.spring is none { "Roll" } else { "Hop on" }
+        if @mover.spring is none { "Hop" } else { "Hop on" }
       </strong>
       <small>"{words.risk(@doomed)} ditch risk"</small>
+      if @outlook is some(outlook) { <small>{wins(outlook.if_hopping)}</small> }
     </button>
     <button id="rest" disabled={not game.can_rest} on.click={game.choose(:rest)}>
       <strong>"Rest"</strong>
       <small>
         if @mover.spring is none { "after a hop" } else { "save {words.posts(@mover.stake())}" }
       </small>
+      if @outlook is some(outlook) { <small>{wins(outlook.if_resting)}</small> }
     </button>
   </div>
 }
