@@ -30,9 +30,6 @@ main {
   padding: 1rem 1.25rem 3rem;
 }
 
-.masthead { display: flex; flex-wrap: wrap; align-items: center; justify-content: space-between; gap: 0.25rem 1rem }
-.masthead h1 { flex: 1; font-size: clamp(1.5rem, 4vw, 1.9rem); font-weight: 700 }
-
 .board, .panel {
   overflow: clip;
   border: 1px solid var(--line);
@@ -45,7 +42,6 @@ main {
 .panel h2 { font-size: 1.35rem; font-weight: 700 }
 
 @media (max-width: 700px) {
-  .masthead h1 { flex-basis: 100%; text-align: center }
   main { gap: 0.6rem; padding: 0.6rem 0.5rem 2rem }
 }
 

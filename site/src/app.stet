@@ -4,9 +4,9 @@ import ./rules/cup { Cup, FairCup }
 import ./game
 import ./guide { Guide }
 import ./keys
+import ./masthead { Masthead }
 import ./new_race { NewRace }
 import ./overview { Overview }
-import ./preferences
 import ./scene/scene { Scene }
 
 with Cup = FairCup {}
@@ -15,19 +15,7 @@ view Page() {
   var is_setting_up = false
 
   <main on.keydown={keys.press(event)}>
-    <header class="masthead">
-      <h1>"Long Fence Hops"</h1>
-      <label>
-        <input
-          type="checkbox"
-          role="switch"
-          checked={preferences.shows_odds}
-          on.change={preferences.toggle_odds()}
-        />
-        "Show the odds"
-      </label>
-      <button on.click={@is_setting_up = true}>"New race"</button>
-    </header>
+    <Masthead on.new_race={@is_setting_up = true}/>
     <div class="board">
       <Overview race={game.now}/>
       <Scene race={game.now} motion={game.acting}/>

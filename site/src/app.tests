@@ -1,6 +1,6 @@
-import test_tabs { becomes_true, css, wait }
+import test_tabs { becomes_true, browser_only, css, wait }
 import ./helpers {
-  LoadedCup, commentary, hop, open_for_friends, open_page, rest, roll, winning_run,
+  LoadedCup, commentary, hop, open_for_friends, open_page, rest, roll, triples, winning_run,
 }
 
 with test_tabs
@@ -170,4 +170,18 @@ test "the odds show only when they're asked for" with Cup = LoadedCup { rolls: [
   wait(1s)
   expect tab.texts(css(".choices small"))
     == ["58% ditch risk", "wins 53.5%", "save 6 posts", "wins 44.9%"]
+}
+
+test "sound is off at first, and a race with every sound plays through"
+    with Cup = LoadedCup { rolls: triples([3, 1]) + winning_run } {
+  browser_only()
+  tab = open_for_friends()
+  expect not tab.is_checked("Sound")
+  tab.click("Sound")
+  hop(tab)
+  hop(tab)
+  rest(tab)
+  for _ in winning_run { hop(tab) }
+
+  expect tab.is_visible("Rusty wins!") and tab.browser_messages().is_empty()
 }

@@ -9,6 +9,7 @@ import ./rules/race { Move, Side }
 import ./rules/rival
 import ./saved { SavedRace }
 import ./setup { Setup }
+import ./sound
 
 // The rival pauses before each move, so that a person can follow it.
 const thinking_time = 900ms
@@ -86,22 +87,28 @@ fn perform(move: Move) {
 fn throw_dice(roll: Roll) {
   play(:roll(roll))
   @acting = :rolling
+  sound.rattle()
   await sleep(400ms)
 }
 
 fn hop(slot: Slot) {
+  post = @now.landing(slot) else panic("a die is only kept after a roll")
   @acting = :hopping(slot)
+  sound.boing(post - @now.standing.mover.post)
   await sleep(600ms)
-  if @now.landing(slot) is some(post) and @now.fence.is_ditch(post) {
+  if @now.fence.is_ditch(post) {
     @acting = :sinking(slot)
+    sound.splash()
     await sleep(900ms)
   }
 
   play(:keep(slot))
+  if @now.winner() is not none { sound.fanfare() }
 }
 
 fn doze() {
   @acting = :dozing
+  sound.sigh()
   await sleep(700ms)
   play(:rest)
 }
