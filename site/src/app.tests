@@ -1,4 +1,4 @@
-import test_tabs { becomes_true, browser_only, css, wait }
+import test_tabs { becomes_true, css, wait }
 import ./helpers {
   LoadedCup, commentary, hop, open_for_friends, open_page, rest, roll, triples, winning_run,
 }
@@ -104,6 +104,7 @@ test "a win ends the race, and the other side starts the rematch"
 
   expect commentary(tab) == ["Rusty hopped 10 posts to post 62.", "Rusty wins!"]
   expect tab.texts(css(".score")) == ["60 / 60", "0 / 60"] and tab.count(css("#roll")) == 0
+  expect tab.count(css(".confetti.side-red")) == 1
   tab.click("Race again")
   expect commentary(tab) == ["The first kangaroo to reach post 60 wins.", "Misty, roll to hop"]
 }
@@ -174,7 +175,6 @@ test "the odds show only when they're asked for" with Cup = LoadedCup { rolls: [
 
 test "sound is off at first, and a race with every sound plays through"
     with Cup = LoadedCup { rolls: triples([3, 1]) + winning_run } {
-  browser_only()
   tab = open_for_friends()
   expect not tab.is_checked("Sound")
   tab.click("Sound")

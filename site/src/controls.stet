@@ -63,7 +63,10 @@ view Tray() {
       if game.now.roll is some(roll) {
         <RolledDie slot={slot} die={roll[slot]}/>
       } else {
-        <div><BigDie die={none}/></div>
+        <div>
+          <BigDie die={none}/>
+          if slot == 1 { <small>"keep one"</small> }
+        </div>
       }
     }
   </div>

@@ -12,7 +12,7 @@ pub view NewRace(on.close) {
     on.close()
   }
 
-  <dialog.Dialog aria-label="New race" on.close={on.close()}>
+  <dialog.Dialog class="new-race" aria-label="New race" on.close={on.close()}>
     <form on.submit={start()}>
       <h2>"New race"</h2>
       <fieldset>

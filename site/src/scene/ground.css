@@ -5,7 +5,6 @@
 .tag { fill: light-dark(#fff6e2, #d8ccb8) }
 .bank { fill: light-dark(#4d2616, #24141a) }
 .water { fill: light-dark(#2f8791, #226a7a) }
-.banner { fill: #2e6b45 }
 
 .wire, .tuft, .ripple { fill: none; stroke-linecap: round }
 .wire { stroke: light-dark(#7a523699, #2a1d1d99); stroke-width: 1.2 }
@@ -14,7 +13,6 @@
 
 text { font-weight: 700; text-anchor: middle; dominant-baseline: central }
 .post-number { fill: #4d2f1c; font-size: 14px }
-.banner-text { fill: #fff6e2; font-size: 21px; letter-spacing: 2px }
 
 @container (max-width: 700px) {
   .post-number { font-size: 20px }

@@ -1,5 +1,6 @@
 // The fence itself, and the ditches in front of it.
 import ../rules/fence { Fence }
+import ./finish { Homestead }
 import ./layout { ground, post_gap, x_of }
 
 pub view Ground(fence: Fence) {
@@ -10,7 +11,7 @@ pub view Ground(fence: Fence) {
     d="M 0 {ground - 42} H {@finish_x} M 0 {ground - 30} H {@finish_x} M 0 {ground - 18} H {@finish_x}"
   />
   for post in 0..fence.finish() { <FencePost post={post}/> }
-  <FinishGate post={fence.finish()}/>
+  <Homestead post={fence.finish()}/>
   <g transform="translate({-layout.width} {ground})">
     length = @finish_x + 3 * layout.width
     <rect class="earth" width={length} height="100"/>
@@ -45,14 +46,5 @@ view Ditch(first: Int, size: Int) {
     for i in 0..size {
       <path class="ripple" d="M {i * post_gap + 13} {31 + i % 2 * 6} q 5 -4 10 0 t 10 0"/>
     }
-  </g>
-}
-
-view FinishGate(post: Int) {
-  <g transform="translate({x_of(post)} {ground})">
-    <rect class="timber" x="-5" y="-190" width="10" height="190" rx="3"/>
-    <rect class="timber" x="155" y="-190" width="10" height="190" rx="3"/>
-    <rect class="banner" x="-12" y="-182" width="184" height="38" rx="5"/>
-    <text class="banner-text" x="80" y="-162">"HOME · {post}"</text>
   </g>
 }

@@ -26,11 +26,12 @@ fn pose(race: Race, side: Side, motion: Motion) -> Literal {
 pub view Racer(race: Race, side: Side, motion: Motion) {
   live kangaroo = race.kangaroo(side)
   live own_motion = if side == race.turn { motion } else { Motion.still }
+  live is_coiled = race.winner() is none and @own_motion is :still | :rolling
   live post = if side == race.turn { shown_post(race, motion) } else { @kangaroo.post }
 
   <g class="racer sliding side-{side.name}" style.translate="{x_of(@post)}px {layout.ground - 2}px">
     <g class="pose {pose(race, side, motion)}">
-      <Roo spring={if @own_motion is :still | :rolling { @kangaroo.spring } else { none }}/>
+      <Roo spring={if @is_coiled { @kangaroo.spring } else { none }}/>
     </g>
     if @own_motion is :sinking(_) { <Splash/> }
     if @own_motion is :dozing { <text class="snore" x="44" y="-92">"z z Z"</text> }

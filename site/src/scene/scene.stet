@@ -2,13 +2,14 @@
 import ../motion { Motion }
 import ../rules/race { Race, Side }
 import ./backdrop { Backdrop }
+import ./finish { Confetti }
 import ./ground { Ground }
 import ./layout { x_of }
 import ./racer { Racer }
 import ./reach { Reach }
 
 pub view Scene(race: Race, motion: Motion) {
-  live scrolled = x_of(race.standing.mover.post)
+  live scrolled = x_of(min(race.standing.mover.post, race.fence.finish()))
 
   <div class="frame">
     <svg
@@ -22,8 +23,8 @@ pub view Scene(race: Race, motion: Motion) {
       <g class="lead-in">
         <g class="sliding" style.translate="{-@scrolled}px">
           <Ground fence={race.fence}/>
-          for side in Side.all {
-            <RestFlag side={side} post={race.kangaroo(side).last_rest}/>
+          if race.standing.mover.stake() > 0 {
+            <RestFlag side={race.turn} post={race.standing.mover.last_rest}/>
           }
           if motion == :still and race.winner() is none { <Reach race={race}/> }
           for side in [race.turn.other(), race.turn] {
@@ -31,15 +32,14 @@ pub view Scene(race: Race, motion: Motion) {
           }
         </g>
       </g>
+      if race.winner() is some(side) { <Confetti side={side}/> }
     </svg>
   </div>
 }
 
 view RestFlag(side: Side, post: Int) {
   <g class="flag side-{side.name}" transform="translate({x_of(post)} {layout.ground - 70})">
-    <path
-      d={if side == :red { "M 0 0 V -46 l 28 9 l -28 9" } else { "M 0 0 V -26 l 28 9 l -28 9" }}
-    />
+    <path d="M 0 0 V -50 l 28 9 l -28 9"/>
   </g>
 }
 
