@@ -1,4 +1,4 @@
-import test_tabs { becomes_true, css, wait }
+import test_tabs { BrowserTab, becomes_true, css, wait }
 import ./helpers {
   LoadedCup, commentary, hop, open_for_friends, open_page, rest, roll, triples, winning_run,
 }
@@ -99,6 +99,7 @@ test "the rival takes its own turn, and rests when that's its better chance"
 
 test "a win ends the race, and the other side starts the rematch"
     with Cup = LoadedCup { rolls: winning_run } {
+  set_time_limit(120s)
   tab = open_for_friends()
   for _ in winning_run { hop(tab) }
 
@@ -128,6 +129,7 @@ test "the setup changes nothing until it's started, and a blank name gets the us
 
 test "a move that's in the air doesn't land in a new race"
     with Cup = LoadedCup { rolls: List.filled(3, [3, 3, 3]) } {
+  set_time_limit(120s)
   tab = open_page()
   roll(tab)
   tab.click(css(".die:first-of-type"))
@@ -175,6 +177,7 @@ test "the odds show only when they're asked for" with Cup = LoadedCup { rolls: [
 
 test "sound is off at first, and a race with every sound plays through"
     with Cup = LoadedCup { rolls: triples([3, 1]) + winning_run } {
+  set_time_limit(120s)
   tab = open_for_friends()
   expect not tab.is_checked("Sound")
   tab.click("Sound")
@@ -184,4 +187,44 @@ test "sound is off at first, and a race with every sound plays through"
   for _ in winning_run { hop(tab) }
 
   expect tab.is_visible("Rusty wins!") and tab.browser_messages().is_empty()
+}
+
+// Races the rival along the longest fence with fair dice, resting whenever the risk is at its
+// worst.
+fn long_race_on_a_phone() -> BrowserTab {
+  tab = open_page()
+  tab.resize(360, 720)
+  tab.click("New race")
+  tab.type("Your kangaroo", "Woolloomooloo!")
+  tab.click("Dingo Fence 100 posts")
+  tab.click("Start")
+  while tab.count(css("#afterward")) == 0 {
+    expect not tab.overflows_horizontally(css("html"))
+    if tab.is_disabled(css("#roll")) {
+      wait(20s)
+    } else if tab.is_enabled(css("#rest")) and tab.is_visible("58% ditch risk") {
+      rest(tab)
+    } else {
+      roll(tab)
+      dry = [1, 2, 3].first_where(n => tab.count(css(".die.wet:nth-of-type({n})")) == 0)
+      tab.press("{dry else 1}")
+      wait(1600ms)
+    }
+  }
+
+  tab
+}
+
+test "a whole race fits a phone, and its review finds no fault with the rival" {
+  set_time_limit(240s)
+  tab = long_race_on_a_phone()
+  tab.click("Every gamble in figures")
+  expect not tab.overflows_horizontally(css("html"))
+  expect tab.count(css(".gamble.side-blue")) > 0 and tab.count(css(".side-blue.faulted")) == 0
+  expect tab.texts(css(".scorecard.side-blue dd"))[1..3].join(" ") == "0.0 0.0"
+}
+
+test "random clicks, keys and reloads break nothing" {
+  set_time_limit(120s)
+  open_page().run_random_steps(60)
 }

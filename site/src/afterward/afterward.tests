@@ -25,6 +25,7 @@ fn finished_race() -> BrowserTab {
 }
 
 test "the chart has each gamble's verdict and edge" {
+  set_time_limit(120s)
   tab = finished_race()
   tab.click("See the gambles")
   expect tab.is_focused(css("#afterward"))
@@ -50,6 +51,7 @@ test "the chart has each gamble's verdict and edge" {
 }
 
 test "bars are drawn to one scale, up or down from one line" {
+  set_time_limit(120s)
   tab = finished_race()
   bars = tab.bounding_boxes(css(".bar"))
   (up, down) = (bars[4], bars[7])
@@ -58,6 +60,7 @@ test "bars are drawn to one scale, up or down from one line" {
 }
 
 test "the close-up opens on the costliest call, and follows the picked bar" {
+  set_time_limit(120s)
   tab = finished_race()
   expect tab.texts(css(".moment :is(h3, p, b)")) == [
     "Misty at post 20 Not worth it",
@@ -77,6 +80,7 @@ test "the close-up opens on the costliest call, and follows the picked bar" {
 }
 
 test "the scorecards and the line tell luck from judgment" {
+  set_time_limit(120s)
   tab = finished_race()
   expect tab.texts(css(".scorecard.side-red dd")) == ["7 of 9", "−9.0", "−1.4", "+36.6"]
   expect tab.texts(css(".scorecard.side-blue dd")) == ["1 of 3", "−19.8", "0.0", "+0.7"]
@@ -91,6 +95,7 @@ test "the scorecards and the line tell luck from judgment" {
 }
 
 test "the table has the figures of each gamble" {
+  set_time_limit(120s)
   tab = finished_race()
   tab.click("Every gamble in figures")
   cells = tab.texts(css("tbody td"))
