@@ -1,12 +1,12 @@
 import ./afterward/afterward { Afterward }
 import ./controls { Controls }
-import ./rules/cup { Cup, FairCup }
 import ./game
 import ./guide { Guide }
 import ./keys
 import ./masthead { Masthead }
 import ./new_race { NewRace }
 import ./overview { Overview }
+import ./rules/cup { Cup, FairCup }
 import ./scene/scene { Scene }
 
 with Cup = FairCup {}

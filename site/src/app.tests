@@ -220,6 +220,7 @@ test "a whole race fits a phone, and its review finds no fault with the rival" {
   tab = long_race_on_a_phone()
   tab.click("Every gamble in figures")
   expect not tab.overflows_horizontally(css("html"))
+  expect not tab.overflows_horizontally(css(".bars"))
   expect tab.count(css(".gamble.side-blue")) > 0 and tab.count(css(".side-blue.faulted")) == 0
   expect tab.texts(css(".scorecard.side-blue dd"))[1..3].join(" ") == "0.0 0.0"
 }

@@ -6,6 +6,10 @@ p { color: var(--muted-foreground); font-size: 0.9rem }
 .keys :global(div) { gap: 0.5rem; padding: 0 0.6rem; border: 0 }
 .keys :global(kbd kbd) { border-radius: 4px; background: var(--panel) }
 
+@media (700px < width < 1100px) {
+  .guide { grid-template-columns: 1fr 1fr }
+}
+
 @media (max-width: 700px) {
   .keys { display: none }
 }

@@ -15,11 +15,13 @@
   font-weight: 600;
 }
 
-.bars { display: flex; overflow-x: auto }
+.bars { display: flex; overflow-x: auto; padding-inline: 0.9rem }
 
 .gamble {
   display: grid;
-  flex: 1 0 2.5rem;
+  flex: 1 0 0.5rem;
+  min-width: 0;
+  container-type: inline-size;
   justify-content: stretch;
   justify-items: center;
   gap: 0.3rem;
@@ -45,26 +47,26 @@
 .bar.down { border-radius: 0 0 4px 4px }
 .faulted .bar { background-image: repeating-linear-gradient(45deg, #fff7 0 3px, transparent 3px 7px) }
 
-.edge { position: absolute; inset: auto -1rem 100%; color: var(--side-text); font-size: 0.78rem; font-weight: 600; text-align: center }
+.edge { position: absolute; inset: auto -1rem 100%; color: var(--side-text); font-size: min(0.78rem, 34cqw); font-weight: 600; text-align: center }
 .down .edge { inset: 100% -1rem auto }
 
-.outcome { display: flex; color: var(--foreground); font-size: 1.1rem }
+.outcome { display: flex; color: var(--foreground); font-size: min(1.1rem, 75cqw) }
 .did-fell { color: var(--water) }
-.mark { display: flex; padding: 2px; border-radius: 50%; color: var(--good) }
+.mark { display: flex; padding: 0.14em; border-radius: 50%; color: var(--good); font-size: min(0.85rem, 60cqw) }
 .mark.wrong { background: var(--bad); color: var(--panel) }
 
 .legend { display: flex; flex-wrap: wrap; grid-column: 1 / -1; justify-content: center; gap: 0.25rem 1.1rem; padding: 0 }
 .legend li { display: flex; align-items: center; gap: 0.35rem; margin: 0 }
 .swatch { width: 0.8rem; height: 0.8rem; border-radius: 3px; background: var(--side) }
 
-/* A narrow screen has thin bars, and a figure only on the picked one. */
+/* Bars get thinner so that a long race fits, and then only the picked one has room for a figure. */
+@container (max-width: 1.75rem) {
+  .edge { font-size: 0.78rem }
+  [aria-pressed=false] .edge { display: none }
+  [aria-pressed=true] .edge { z-index: 1; border-radius: 4px; background: var(--panel) }
+}
+
 @media (max-width: 700px) {
   .gamble-chart { grid-template-columns: minmax(0, 1fr); font-size: 0.78rem }
   .axis { display: flex; justify-content: space-around; height: auto }
-  .bars { padding-inline: 0.5rem }
-  .gamble { flex-basis: 1rem; min-width: 0 }
-  .gamble[aria-pressed=true] { background: color-mix(in srgb, var(--side) 22%, transparent); box-shadow: none }
-  .gamble[aria-pressed=false] .edge { display: none }
-  .outcome { font-size: 0.8rem }
-  .mark { font-size: 0.65rem }
 }

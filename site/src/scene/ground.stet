@@ -32,7 +32,7 @@ pub view Ground(fence: Fence) {
 view FencePost(post: Int) {
   <g transform="translate({x_of(post)} {ground}) rotate({post * 7 % 5 - 2})">
     <rect class="timber" x="-3" y="-54" width="6" height="54"/>
-    <rect class="tag" x="-15" y="-70" width="30" height="21" rx="4"/>
+    <rect class="tag" x="-16" y="-71" width="32" height="23" rx="4"/>
     <text class="post-number" y="-59">"{post}"</text>
   </g>
 }
