@@ -2,7 +2,7 @@
 import ./dice { Die, Roll }
 
 pub port Cup {
-  roll() -> Roll
+  roll() keeps -> Roll
 }
 
 pub data FairCup {}
