@@ -33,10 +33,12 @@ fn prefers_rest(odds: Odds, standing: Standing) -> Bool {
   standing.mover.spring is not none and outlook.if_resting > outlook.if_hopping
 }
 
+// A tie goes to the higher die, so that the rival doesn't dawdle when it's sure to win.
 fn best_slot(odds: Odds, standing: Standing, roll: Roll) -> Slot {
   var best: Slot = 0
   for slot in 1..3 {
-    if odds.if_keeping(standing, roll[slot]) > odds.if_keeping(standing, roll[best]) { best = slot }
+    gain = odds.if_keeping(standing, roll[slot]) - odds.if_keeping(standing, roll[best])
+    if gain > 0 or (gain == 0 and roll[slot] > roll[best]) { best = slot }
   }
 
   best

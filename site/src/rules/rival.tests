@@ -14,6 +14,11 @@ test "the rival passes up a six that would land it in a ditch" {
   expect best_slot(Odds(Fence(".....~~...")), standing, [6, 4, 5]) == 1
 }
 
+test "the rival goes straight home, even if a shorter hop is just as sure" {
+  standing = Standing { mover: resting_at(0), waiting_at: 0 }
+  expect best_slot(Odds(Fence(".....")), standing, [4, 5, 1]) == 1
+}
+
 // Someone who keeps the highest safe die, and rests once 15 posts are at stake.
 fn rule_of_thumb(race: Race) -> Move {
   mover = race.standing.mover
