@@ -75,6 +75,12 @@ test "the close-up opens on the costliest call, and follows the picked bar" {
   expect tab.is_visible("Resting (chosen)")
   expect tab.name_of(css(".moment .scene")).starts_with("The fence at post 23.")
 
+  tab.click("Later")
+  expect tab.is_visible("Gamble 4 of 12")
+  expect tab.texts(css(".moment h3")) == ["Misty at post 6 Too careful"]
+  for _ in 0..3 { tab.click("Earlier") }
+  expect tab.is_visible("Gamble 1 of 12") and tab.is_disabled("Earlier")
+
   tab.click("Race again")
   expect tab.count(css("#afterward")) == 0
 }

@@ -58,6 +58,7 @@
 .legend { display: flex; flex-wrap: wrap; grid-column: 1 / -1; justify-content: center; gap: 0.25rem 1.1rem; padding: 0 }
 .legend li { display: flex; align-items: center; gap: 0.35rem; margin: 0 }
 .swatch { width: 0.8rem; height: 0.8rem; border-radius: 3px; background: var(--side) }
+.stepper { display: flex; grid-column: 1 / -1; align-items: center; justify-content: center; gap: 0.5rem }
 
 /* Bars get thinner so that a long race fits, and then only the picked one has room for a figure. */
 @container (max-width: 1.75rem) {

@@ -46,6 +46,7 @@ pub view GambleChart(gambles: [Gamble], picked: Int, on.pick: Int) {
       }
     </div>
     <Legend/>
+    <Stepper picked={picked} count={gambles.size} on.pick={on.pick(value)}/>
   </div>
 }
 
@@ -80,6 +81,18 @@ view Legend() {
     }
     <li><Mark is_sound={true}/>"Good call"</li>
     <li><Mark is_sound={false}/>"Poor call"</li>
-    <li>"Pick a bar to go back to that moment."</li>
   </ul>
+}
+
+// On a phone, the bars of a long race are too thin to tap.
+view Stepper(picked: Int, count: Int, on.pick: Int) {
+  <div class="stepper">
+    <button class="ghost" disabled={picked == 1} on.click={on.pick(picked - 1)}>
+      <Icon name={icons.chevron_left}/>"Earlier"
+    </button>
+    <span>"Gamble {picked} of {count}"</span>
+    <button class="ghost" disabled={picked == count} on.click={on.pick(picked + 1)}>
+      "Later"<Icon name={icons.chevron_right}/>
+    </button>
+  </div>
 }
