@@ -11,6 +11,20 @@ test "the page opens on a numbered fence, with its ditches and two kangaroos" {
   expect tab.count(css(".ditch")) == 14 and tab.count(css(".racer")) == 2
 }
 
+test "ditches are drawn under the posts that they're at" {
+  tab = open_page()
+  banks = tab.bounding_boxes(css(".bank"))
+  var over_water = List<Int>()
+  for post, tag in tab.bounding_boxes(css(".tag"))[..20] {
+    middle = tag.x + tag.width / 2.0
+    if banks.any(bank => bank.x < middle < bank.x + bank.width) { over_water.push(post) }
+  }
+
+  expect over_water == [3, 5, 7, 8, 11, 12, 13, 14, 16, 17, 18]
+  fourth = css(".strip rect:nth-of-type(4)")
+  expect tab.attribute(fourth, "x") == "11" and tab.attribute(fourth, "width") == "4"
+}
+
 test "each die says where it leads, and the kept one becomes the spring"
     with Cup = LoadedCup { rolls: [[1, 5, 4], [6, 1, 3]] } {
   tab = open_for_friends()

@@ -57,6 +57,9 @@ test "bars are drawn to one scale, up or down from one line" {
   (up, down) = (bars[4], bars[7])
   expect (up.y + up.height - down.y).abs() < 1.0
   expect (up.height / down.height - 31.3 / 10.9).abs() < 0.05
+
+  gauges = tab.bounding_boxes(css(".gauge span"))
+  expect (gauges[0].width / gauges[1].width - 33.6 / 44.5).abs() < 0.01
 }
 
 test "the close-up opens on the costliest call, and follows the picked bar" {
