@@ -34,6 +34,10 @@ pub type Race {
   claim @standing.waiting_at < @fence.finish() and @standing.mover.last_rest < @fence.finish()
 
 pub fn Race.new(fence: Fence, first: Side) -> Race {
+  claim every side: Side {
+    result.kangaroo(side) == Kangaroo { post: 0, last_rest: 0, spring: none }
+  }
+
   Race {
     fence,
     turn: first,
@@ -47,6 +51,10 @@ pub fn Race.kangaroo(self, side: Side) -> Kangaroo {
 }
 
 pub fn Race.winner(self) -> Side? {
+  claim every side: Side {
+    (result == side) == (@kangaroo(side).post >= @fence.finish())
+  }
+
   if @standing.mover.post >= @fence.finish() { @turn } else { none }
 }
 
@@ -65,7 +73,7 @@ pub fn Race.allows(self, move: Move) -> Bool {
 
 // This is the only way that a race changes. It returns false if the move isn't allowed now.
 pub fn Race.play(edit self, move: Move) -> Bool {
-  claim result == old @allows(move)
+  claim result == is_legal(old self, move)
   claim if result { follows_rules(old self, move, self) } else { identical(self, old self) }
 
   // Whatever is played, a saved place is never lost and the waiting kangaroo is left alone.
@@ -113,6 +121,13 @@ spec fn follows_rules(before: Race, move: Move, after: Race) -> Bool {
     :keep(slot) => before.roll is some(roll) and is_hop(before, roll[slot], after)
     :rest => ends_turn_at(before, before.kangaroo(before.turn).post, after)
   }
+}
+
+spec fn is_legal(race: Race, move: Move) -> Bool {
+  mover = race.kangaroo(race.turn)
+  if mover.post >= race.fence.finish() { return false }
+  if race.roll is not none { return move is :keep(_) }
+  move is :roll(_) or (move is :rest and mover.spring is not none)
 }
 
 spec fn is_hop(before: Race, die: Die, after: Race) -> Bool {
