@@ -24,7 +24,7 @@ A *chance of winning* always supposes that both sides play their best from then 
 
 ## What's proved
 
-These hold on any fence, for the code in site/src/rules.
+These hold on any fence, for the code in site/src/rules. Reading where a fence's ditches are from its sketch is only tested.
 
 - A hop covers exactly the kept die plus the previous one, or the kept die alone at the start and after a rest or a fall.
 - A ditch and a rest do just what's said above. Every legal move is accepted, and any other changes nothing, so nobody can rest or roll again to get out of a bad roll.
