@@ -34,6 +34,7 @@ pub type Race {
   claim @standing.waiting_at < @fence.finish() and @standing.mover.last_rest < @fence.finish()
 
 pub fn Race.new(fence: Fence, first: Side) -> Race {
+  claim result.fence == fence and result.turn == first and result.roll is none
   claim every side: Side {
     result.kangaroo(side) == Kangaroo { post: 0, last_rest: 0, spring: none }
   }
@@ -114,7 +115,12 @@ fn Race.end_turn_at(edit self, post: Post) {
 }
 
 // The rules as the brief gives them, written without the code that carries them out.
-spec fn follows_rules(before: Race, move: Move, after: Race) -> Bool {
+pub spec fn follows_rules(before: Race, move: Move, after: Race) -> Bool {
+  waiting = before.turn.other()
+  if after.fence != before.fence or after.kangaroo(waiting) != before.kangaroo(waiting) {
+    return false
+  }
+
   match move {
     :roll(roll) =>
       after.roll == roll and after.standing == before.standing and after.turn == before.turn
@@ -123,7 +129,7 @@ spec fn follows_rules(before: Race, move: Move, after: Race) -> Bool {
   }
 }
 
-spec fn is_legal(race: Race, move: Move) -> Bool {
+pub spec fn is_legal(race: Race, move: Move) -> Bool {
   mover = race.kangaroo(race.turn)
   if mover.post >= race.fence.finish() { return false }
   if race.roll is not none { return move is :keep(_) }
