@@ -1,6 +1,7 @@
 // Who's racing, and where.
 import json { Json }
 import ./rules/course { Course }
+import ./rules/kangaroo { resting_at }
 import ./rules/race { Race, Side }
 
 pub type Opponent = page | friend
@@ -16,7 +17,12 @@ pub data Setup {
 
 pub Setup is Json
 
-pub fn Setup.start(self) -> Race { Race(@course.fence(), @first) }
+pub fn Setup.start(self) -> Race {
+  claim result.fence == @course.fence() and result.turn == @first and result.roll is none
+  claim every side: Side { result.kangaroo(side) == resting_at(0) }
+
+  Race(@course.fence(), @first)
+}
 
 pub fn Setup.is_rival(self, side: Side) -> Bool { side == :blue and @opponent == :page }
 

@@ -23,6 +23,10 @@ pub fn History.new(start: Race) -> History {
   History { steps: [], now: start }
 }
 
+pub spec fn History.start(self) -> Race {
+  if @steps.is_empty() { @now } else { @steps[0].before }
+}
+
 // A move that the rules don't allow is ignored.
 pub fn History.play(edit self, move: Move) {
   claim is_after_playing(old self, move, self)
