@@ -1,27 +1,22 @@
 // The race that's on the screen, and the actions that move it on.
-import storage
+import ./logbook
 import ./motion { Motion }
 import ./rules/cup { Cup }
 import ./rules/dice { Roll, Slot }
-import ./rules/history { History }
 import ./rules/odds { Odds }
 import ./rules/race { Move, Side }
 import ./rules/rival
-import ./saved { SavedRace }
 import ./setup { Setup }
 import ./sound
 
 // The rival pauses before each move, so that a person can follow it.
 const thinking_time = 900ms
 
-// This is only read as the page opens, so that two tabs can't move each other's kangaroos.
-live last_race = storage.slot("race", SavedRace {})
-
-pub var lineup = @last_race.value.lineup
-pub var story = @last_race.value.replay()
 pub var acting = Motion.still
 var races_started = 0
 
+pub live lineup = logbook.lineup
+pub live story = logbook.story
 pub live now = @story.now
 pub live is_under_way = not @story.steps.is_empty() and @now.winner() is none
 pub live is_rivals_turn = @lineup.is_rival(@now.turn) and @now.winner() is none
@@ -40,11 +35,10 @@ pub fn name_of(side: Side) -> Text { @lineup.name_of(side) }
 // A move that's still being acted out is dropped, so that it can't land in the new race.
 pub fn start(chosen: Setup) {
   choose.stop()
-  @lineup = chosen
-  @story = History(chosen.start())
+  logbook.begin(chosen)
   @acting = :still
   @races_started += 1
-  save()
+  logbook.save()
 }
 
 // Going first is a small advantage, so it alternates.
@@ -114,10 +108,6 @@ fn doze() {
 }
 
 fn play(move: Move) {
-  @story.play(move)
-  save()
-}
-
-fn save() {
-  @last_race.set(SavedRace { lineup: @lineup, moves: @story.steps.map(step => step.move) })
+  logbook.enter(move)
+  logbook.save()
 }
