@@ -3,6 +3,7 @@ import ./logbook
 import ./motion { Motion }
 import ./rules/cup { Cup }
 import ./rules/dice { Roll, Slot }
+import ./rules/history { History }
 import ./rules/odds { Odds }
 import ./rules/race { Move, Side }
 import ./rules/rival
@@ -34,6 +35,8 @@ pub fn name_of(side: Side) -> Text { @lineup.name_of(side) }
 
 // A move that's still being acted out is dropped, so that it can't land in the new race.
 pub fn start(chosen: Setup) {
+  claim logbook.begin(chosen) called and logbook.save called
+
   choose.stop()
   logbook.begin(chosen)
   @acting = :still
@@ -56,18 +59,52 @@ task rival_plays {
 
 pub type Choice = roll | keep(Slot) | rest
 
+spec fn choice_of(move: Move) -> Choice {
+  match move {
+    :roll(_) => :roll
+    :keep(slot) => :keep(slot)
+    :rest => :rest
+  }
+}
+
 pub action choose(choice: Choice) {
   skip if running
 
+  // A person can't make the rival's move, an illegal one, or one while another is being acted out.
+  claim before logbook.enter(move) {
+    not old @lineup.is_rival(@now.turn) and (old @now).allows(move) and old @acting == :still
+  }
+
+  // A press makes at most one move, which is the one that was chosen.
+  claim logbook.enter.calls.size <= 1
+  claim before logbook.enter(move) { choice_of(move) == choice }
+
+  // Its dice are the ones that came from the cup.
+  claim before logbook.enter(move) {
+    if move is :roll(roll) { Cup.roll returned roll }
+  }
+
   match choice {
-    :roll => if @can_roll { await perform(:roll(Cup.roll())) }
+    :roll => if @can_roll { await roll_for_person() }
     :keep(slot) => if @can_keep { await perform(:keep(slot)) }
     :rest => if @can_rest { await perform(:rest) }
   }
 }
 
+fn roll_for_person() {
+  // Dice are taken once, and can't be thrown away.
+  claim Cup.roll.calls.size == 1 and logbook.enter.calls.size == 1
+
+  await perform(:roll(Cup.roll()))
+}
+
 // The waits here match the animations in the style sheets.
 fn perform(move: Move) {
+  // This very move is entered, once, and the race is then saved.
+  claim before logbook.enter(entered) { entered == move }
+  claim logbook.enter(move) called and logbook.enter.calls.size == 1
+  claim after logbook.enter returned _ { logbook.save called }
+
   match move {
     :roll(roll) => await throw_dice(roll)
     :keep(slot) => await hop(slot)
@@ -79,6 +116,9 @@ fn perform(move: Move) {
 
 // A roll is saved before it's seen, so that reloading the page can't buy another.
 fn throw_dice(roll: Roll) {
+  // This rules out a wait before the roll is entered, since the race could change during one.
+  claim before History.play(story, _) { story == old logbook.story }
+
   play(:roll(roll))
   @acting = :rolling
   sound.rattle()

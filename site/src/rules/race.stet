@@ -63,6 +63,8 @@ pub fn Race.winner(self) -> Side? {
 pub fn Race.landing(self, slot: Slot) -> Post? { @standing.mover.landing((try @roll)[slot]) }
 
 pub fn Race.allows(self, move: Move) -> Bool {
+  claim result == is_legal(self, move)
+
   if @winner() is not none { return false }
   match move {
     :roll(_) => @roll is none
