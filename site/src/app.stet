@@ -3,6 +3,7 @@ import ./controls { Controls }
 import ./game
 import ./guide { Guide }
 import ./keys
+import ./logbook
 import ./masthead { Masthead }
 import ./new_race { NewRace }
 import ./overview { Overview }
@@ -10,6 +11,12 @@ import ./rules/cup { Cup, FairCup }
 import ./scene/scene { Scene }
 
 with Cup = FairCup {}
+
+// No handler or task can go around the claims in game.stet, to look at dice or to make a move.
+claim never uses Cup except [game.roll_for_person, game.move_for_rival]
+claim never uses logbook.enter except [game.choose, game.move_for_rival]
+claim never uses game.move_for_rival except [game.rival_plays]
+claim never uses logbook.begin except [game.start]
 
 view Page() {
   var is_setting_up = false

@@ -111,6 +111,17 @@ test "the rival takes its own turn, and rests when that's its better chance"
   expect Cup.roll.calls.size == 4 and tab.is_focused(css("#roll"))
 }
 
+test "the rival has to play a roll that's all ditches, and loses what it had at stake"
+    with Cup = LoadedCup { rolls: [[3, 3, 3], [6, 6, 6], [1, 2, 4], [3, 3, 3]] } {
+  tab = open_page()
+  hop(tab)
+  expect becomes_true(10s, () => tab.is_visible("Boomer rolled 1, 2 and 4."))
+  if each(false, true) { tab.reload() }
+  wait(10s)
+  expect commentary(tab)[0] == "Splash! Boomer hit the ditch at post 16 and is back at the start."
+  expect Cup.roll.calls.size == 3
+}
+
 test "a win ends the race, and the other side starts the rematch"
     with Cup = LoadedCup { rolls: winning_run } {
   set_time_limit(120s)

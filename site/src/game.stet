@@ -51,10 +51,28 @@ task rival_plays {
   run while @is_rivals_turn
   restart on @races_started
 
+  // The rival can't start over to get out of a race that it's losing.
+  claim never uses logbook.begin
+
   while @is_rivals_turn {
     await sleep(thinking_time)
-    await perform(rival.next_move(@chances, @now))
+    await move_for_rival()
   }
+}
+
+fn move_for_rival() {
+  // The rival is asked once, about the race as it stands and with this fence's odds.
+  claim rival.next_move.calls.size == 1
+  claim before rival.next_move(odds, asked) {
+    asked == old logbook.story.now and odds == Odds(old logbook.lineup.course.fence())
+  }
+
+  // Its answer is played, whatever it is, and no other dice are looked at.
+  claim logbook.enter.calls.size == 1
+  claim before logbook.enter(move) { rival.next_move returned move }
+  claim never uses Cup except [rival.next_move]
+
+  await perform(rival.next_move(@chances, @now))
 }
 
 pub type Choice = roll | keep(Slot) | rest
