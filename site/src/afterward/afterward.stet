@@ -8,7 +8,7 @@ import ./scorecard { Scorecard }
 import ./swing_chart { SwingChart }
 
 pub view Afterward() {
-  live gambles = review.gambles(game.chances, game.story.steps)
+  live gambles = review.gambles(game.chances, game.story)
   live swings = review.swings(game.chances, game.story.steps, :red)
   var picked: Int? = none
 

@@ -5,7 +5,7 @@ import ../rules/review
 import ../words
 
 pub view Scorecard(side: Side) {
-  live tally = review.tally(game.chances, game.story.steps, side)
+  live tally = review.tally(game.chances, game.story, side)
 
   <div class="scorecard side-{side.name}">
     <h3>{game.name_of(side)}</h3>

@@ -1,8 +1,8 @@
 // Looks back over a race, and judges each call by what could be known when it was made.
 import ./chance { Chance, one_percent }
-import ./history { Step }
+import ./history { History, Step }
 import ./odds { Odds, Outlook }
-import ./race { Race, Side }
+import ./race { Race, Side, is_legal }
 
 // Nobody is faulted for a call that was closer than this.
 const toss_up_margin = one_percent / 2
@@ -50,7 +50,30 @@ table clear_verdict(outcome: Outcome, was_hopping_better: Bool) -> Verdict {
 }
 
 // The first hop of a turn isn't among these, since there's no choice about it.
-pub fn gambles(odds: Odds, steps: [Step]) -> List<Gamble> {
+pub fn gambles(odds: Odds, played: History) -> List<Gamble> {
+  // Each call is there, and nothing else is.
+  claim every at in 0..played.steps.size {
+    if is_call(played.steps, at) {
+      any gamble in result { gamble.step == at }
+    }
+  }
+
+  claim every gamble in result { is_call(played.steps, gamble.step) }
+
+  // They're in order, so none is there twice, and they're numbered from 1.
+  claim every at in 1..result.size { result[at - 1].step < result[at].step }
+  claim every at, gamble in result { gamble.number == at + 1 }
+
+  // Each has the race and the odds from before its dice fell, and says what then happened.
+  claim every gamble in result {
+    gamble.race == played.steps[gamble.step].before
+      and gamble.race.roll is none
+      and gamble.outlook == odds.outlook(gamble.race.standing)
+  }
+
+  claim every gamble in result { ended_as(played.steps, gamble.step, gamble.outcome) }
+
+  steps = played.steps
   var found = List<Gamble>()
   for at, step in steps {
     if not step.before.allows(:rest) { continue }
@@ -68,12 +91,30 @@ fn outcome_of(step: Step, next: read Step?) -> Outcome? {
   if (try next).after.turn == step.before.turn { :landed } else { :fell }
 }
 
+// The kangaroo was free to rest, and either did so or has finished the hop that it chose instead.
+spec fn is_call(steps: [Step], at: Int) -> Bool {
+  0 <= at < steps.size
+    and is_legal(steps[at].before, :rest)
+    and (steps[at].move is :rest or at + 1 < steps.size)
+}
+
+// This goes by where the kept die led, while the code goes by whose turn came next.
+spec fn ended_as(steps: [Step], at: Int, outcome: Outcome) -> Bool {
+  step = steps.get(at) else return false
+  :roll(roll) = step.move else return step.move is :rest and outcome == :rested
+  some(:keep(slot)) = steps.get(at + 1)?.move else return false
+  mover = step.before.standing.mover
+  reached = mover.post + (mover.spring else 0) + roll[slot]
+  is_wet = reached < step.before.fence.finish() and step.before.fence.is_ditch(reached)
+  outcome == if is_wet { :fell } else { :landed }
+}
+
 // What moved one side's chance of winning during its own turns.
 pub data Tally { calls: Int, sound_calls: Int, lost_by_calls: Int, lost_by_picks: Int, luck: Int }
 
-pub fn tally(odds: Odds, steps: [Step], side: Side) -> Tally {
-  calls = gambles(odds, steps).filter(gamble => gamble.race.turn == side)
-  own = steps.filter(step => step.before.turn == side)
+pub fn tally(odds: Odds, played: History, side: Side) -> Tally {
+  calls = gambles(odds, played).filter(gamble => gamble.race.turn == side)
+  own = played.steps.filter(step => step.before.turn == side)
   Tally {
     calls: calls.size,
     sound_calls: calls.count(gamble => gamble.verdict().is_sound),

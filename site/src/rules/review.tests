@@ -14,7 +14,7 @@ fn history_of(fence: Fence, moves: [Move]) -> History {
 
 fn verdicts(moves: [Move]) -> List<Verdict> {
   fence = Course.rabbit.fence()
-  gambles(Odds(fence), history_of(fence, moves).steps).map(gamble => gamble.verdict())
+  gambles(Odds(fence), history_of(fence, moves)).map(gamble => gamble.verdict())
 }
 
 // At post 6, hopping wins 53.5% of races and resting 44.9%.
@@ -50,7 +50,7 @@ test "luck, calls and picks account for the whole race" (seed: u8) {
   fence = Course.paddock.fence()
   odds = Odds(fence)
   played = careless_race(fence, seed)
-  (red, blue) = (tally(odds, played.steps, :red), tally(odds, played.steps, :blue))
+  (red, blue) = (tally(odds, played, :red), tally(odds, played, :blue))
   explained = (red.luck - red.lost_by_calls - red.lost_by_picks)
     - (blue.luck - blue.lost_by_calls - blue.lost_by_picks)
   change = odds.of_winning(played.now, :red) - odds.of_winning(Race(fence, :red), :red)
