@@ -23,7 +23,11 @@ pub table Verdict | label: Str               | is_sound: Bool {
 pub data Gamble { key number: Int, step: Int, race: Race, outlook: Outlook, outcome: Outcome }
 
 // How much better hopping was than resting. It's negative if resting was better.
-pub fn Gamble.edge(self) -> Int { @outlook.if_hopping - @outlook.if_resting }
+pub fn Gamble.edge(self) -> Int {
+  claim @outlook.if_resting + result == @outlook.if_hopping
+
+  @outlook.if_hopping - @outlook.if_resting
+}
 
 // How much of its chance of winning the kangaroo gave up by this call.
 pub fn Gamble.cost(self) -> Int {
@@ -36,6 +40,14 @@ pub fn Gamble.cost(self) -> Int {
 pub fn Gamble.verdict(self) -> Verdict {
   // A call is faulted just when it cost half a point or more, however the dice then fell.
   claim result.is_sound == (@cost() * 200 < chance.certain)
+
+  // It's a toss-up just when the two chances were closer than that, whichever was chosen.
+  claim (result == :toss_up) == (@edge().abs() * 200 < chance.certain)
+
+  // No verdict tells of something that didn't happen.
+  claim if result is :paid_off | :got_away { @outcome == :landed }
+  claim if result is :unlucky | :reckless { @outcome == :fell }
+  claim if result is :wise_rest | :too_careful { @outcome == :rested }
 
   if @edge().abs() < toss_up_margin { :toss_up } else { clear_verdict(@outcome, @edge() > 0) }
 }
@@ -113,6 +125,12 @@ spec fn ended_as(steps: [Step], at: Int, outcome: Outcome) -> Bool {
 pub data Tally { calls: Int, sound_calls: Int, lost_by_calls: Int, lost_by_picks: Int, luck: Int }
 
 pub fn tally(odds: Odds, played: History, side: Side) -> Tally {
+  // The card counts this side's gambles in the chart, and none of the other's.
+  spec charted = gambles(odds, played)
+  claim result.calls == charted.count(gamble => gamble.race.turn == side)
+  claim result.sound_calls
+    == charted.count(gamble => gamble.race.turn == side and gamble.verdict().is_sound)
+
   calls = gambles(odds, played).filter(gamble => gamble.race.turn == side)
   own = played.steps.filter(step => step.before.turn == side)
   Tally {
