@@ -10,6 +10,10 @@ pub type Fence { ditches: List<Bool> }
 // ground.
 pub fn Fence.new(sketch: Str) -> Fence {
   require sketch.size > 0 and sketch[0] != '~'
+  claim result.finish() == sketch.size
+  claim every post: Post {
+    result.is_ditch(post) == (post < sketch.size and sketch[post] == '~')
+  }
 
   Fence { ditches: sketch.bytes.map(mark => mark == '~') }
 }
@@ -21,14 +25,28 @@ pub fn Fence.is_ditch(self, post: Post) -> Bool { post < @ditches.size and @ditc
 
 // Each unbroken stretch of ditch, as its first post and the number of posts that it covers.
 pub fn Fence.ditch_spans(self) -> List<(Int, Int)> {
+  // The spans leave out no ditch, and cover no firm ground.
+  claim every post in 0..@finish() { @is_ditch(post) == covers(result, post) }
+
   var spans = List<(Int, Int)>(), first = 0
   for post in 1..@finish() {
+    spec open_from = if @is_ditch(post - 1) and @is_ditch(post) { first } else { post }
+
+    invariant 0 <= open_from <= post and every wet in open_from..post { @is_ditch(wet) }
+    invariant every seen in 0..@finish() {
+      covers(spans, seen) == (seen < open_from and @is_ditch(seen))
+    }
+
     if not @is_ditch(post) { continue }
     if not @is_ditch(post - 1) { first = post }
     if not @is_ditch(post + 1) { spans.push((first, post + 1 - first)) }
   }
 
   spans
+}
+
+spec fn covers(spans: [(Int, Int)], post: Int) -> Bool {
+  any span in spans { span.0 <= post < span.0 + span.1 }
 }
 
 expect Fence(".~..~~~.~~").ditch_spans() == [(1, 1), (4, 3), (8, 2)]

@@ -60,7 +60,16 @@ pub fn Race.winner(self) -> Side? {
 }
 
 // Where one of the rolled dice leads, or none if there's been no roll.
-pub fn Race.landing(self, slot: Slot) -> Post? { @standing.mover.landing((try @roll)[slot]) }
+pub fn Race.landing(self, slot: Slot) -> Post? {
+  spec mover = @kangaroo(@turn)
+  claim if @roll is some(roll) {
+    result == mover.post + (mover.spring else 0) + roll[slot]
+  } else {
+    result is none
+  }
+
+  @standing.mover.landing((try @roll)[slot])
+}
 
 pub fn Race.allows(self, move: Move) -> Bool {
   claim result == is_legal(self, move)
