@@ -18,7 +18,9 @@ pub data Outlook { if_hopping: Chance, if_resting: Chance }
 // Rests only move forward, so each pair of posts depends only on itself and on pairs further on.
 pub fn Odds.new(fence: Fence) -> Odds {
   size = fence.finish()
-  var odds = Odds { fence, at_rest: List.filled(size, List.filled(size, Chance(0))) }
+
+  // Each chance starts out even, and stays so if neither kangaroo can ever get home.
+  var odds = Odds { fence, at_rest: List.filled(size, List.filled(size, Chance(certain / 2))) }
   for behind in reverse 0..size {
     for ahead in reverse behind..size {
       if not fence.is_ditch(behind) and not fence.is_ditch(ahead) { odds.settle(behind, ahead) }

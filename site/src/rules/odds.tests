@@ -73,3 +73,80 @@ test "the Rabbit Fence's chances match ones that were worked out another way" {
     expect is_close(outlook.if_hopping, if_hopping) and is_close(outlook.if_resting, if_resting)
   }
 }
+
+// The same check as the random races make, written from the brief so that it can start anywhere.
+fn agrees_with_next_move(odds: Odds, fence: Fence, standing: Standing) -> Bool {
+  Standing { mover, waiting_at } = standing
+  by_face = dice.faces.map(die => {
+    post = mover.post + (mover.spring else 0) + die
+    if post >= fence.finish() { return 1.0 }
+    if fence.is_ditch(post) { return after_turn(odds, mover.last_rest, waiting_at) }
+    next = odds.outlook(Standing { mover: Kangaroo { ..mover, post, spring: die }, waiting_at })
+    fraction(max(next.if_hopping, next.if_resting))
+  })
+
+  var total = 0.0
+  for code in 0..216 {
+    total += max(by_face[code / 36], max(by_face[code / 6 % 6], by_face[code % 6]))
+  }
+
+  outlook = odds.outlook(standing)
+  is_close(outlook.if_hopping, total / 216.0)
+    and is_close(outlook.if_resting, after_turn(odds, mover.post, waiting_at))
+}
+
+fn after_turn(odds: Odds, post: Post, waiting_at: Post) -> F64 {
+  1.0 - fraction(
+    odds.outlook(Standing { mover: resting_at(waiting_at), waiting_at: post }).if_hopping
+  )
+}
+
+fn firm_posts(fence: Fence) -> List<Int> {
+  List.filled_by(fence.finish(), post => post).filter(post => not fence.is_ditch(post))
+}
+
+// Random races seldom have one kangaroo far ahead, or much at stake.
+test "on each course, the chances are right for every pair of rests" {
+  set_time_limit(120s)
+  fence = each(Course.paddock, :rabbit, :dingo).fence()
+  odds = Odds(fence)
+  for post in firm_posts(fence) {
+    for waiting_at in firm_posts(fence) {
+      expect agrees_with_next_move(odds, fence, Standing { mover: resting_at(post), waiting_at })
+    }
+  }
+}
+
+fn check_every_standing(fence: Fence) {
+  odds = Odds(fence)
+  posts = firm_posts(fence)
+  for at, post in posts {
+    for last_rest in posts[..at + 1] {
+      for spring in 0..=6 {
+        mover = Kangaroo { post, last_rest, spring: Die.of(spring) }
+        for waiting_at in posts {
+          expect agrees_with_next_move(odds, fence, Standing { mover, waiting_at })
+        }
+      }
+    }
+  }
+}
+
+test "on the Home Paddock, the chances are right wherever the kangaroos are" {
+  set_time_limit(120s)
+  check_every_standing(Course.paddock.fence())
+}
+
+type Ditches = List<Bool> where it.size <= 9
+
+test "on any short fence, the chances settle and are right everywhere" (ditches: Ditches) {
+  set_time_limit(120s)
+  check_every_standing(
+    Fence("." + ditches.map(is_ditch => if is_ditch { "~" } else { "." }).join(""))
+  )
+}
+
+test "if neither kangaroo can get over a ditch, neither is favored" {
+  fence = Fence(".~~~~~~")
+  expect is_close(Odds(fence).of_winning(Race(fence, :red), :red), 0.5)
+}
