@@ -1,0 +1,170 @@
+// Whole races on the page, beside a plain model that's written from README.md. The model shares
+// only the odds with the page, and odds.tests checks those.
+import json
+import random
+import test_tabs { BrowserTab, css, wait }
+import ./helpers { LoadedCup, open_page }
+import ./rules/dice { Die }
+import ./rules/fence { Fence }
+import ./rules/kangaroo { Kangaroo }
+import ./rules/race { Standing }
+import ./saved { SavedRace }
+import ./words
+
+const paddock = "...~..~.~~~.~~~~.~~.~..~..~~~~.~~~~.~..."
+const rolls = shuffled_rolls()
+
+fn shuffled_rolls() -> List<Roll> {
+  var every_roll: List<Roll> =
+    List.filled_by(216, code => [Die(code / 36 + 1), Die(code / 6 % 6 + 1), Die(code % 6 + 1)])
+  var generator = random.new(1)
+  generator.shuffle(edit every_roll)
+  every_roll
+}
+
+data Runner { name: Text, post: Int = 0, last_rest: Int = 0 }
+data Call { name: Text, standing: Standing, deed: Text }
+
+data Model {
+  runners: [Runner; 2],
+  turn: Int = 0,
+  spring: Int = 0,
+  dice: Roll? = none,
+  moves: List<Move> = [],
+  calls: List<Call> = [],
+}
+
+fn Model.is_over(self) -> Bool { @runners.any(runner => runner.post >= paddock.size) }
+
+fn Model.rolls_used(self) -> Int { @moves.count(move => move is :roll(_)) }
+
+fn Model.standing(self) -> Standing {
+  mover = @runners[@turn]
+  Standing {
+    mover: Kangaroo { post: mover.post, last_rest: mover.last_rest, spring: Die.of(@spring) },
+    waiting_at: @runners[1 - @turn].post,
+  }
+}
+
+// Returns false if the key does nothing now.
+fn Model.press(edit self, key: Str) -> Bool {
+  if @dice is some(dice) {
+    number = key.to_int() else return false
+    @moves.push(:keep(number - 1))
+    @keep(dice[number - 1])
+  } else if key == "h" {
+    @dice = rolls[@rolls_used()]
+    @moves.push(:roll(rolls[@rolls_used()]))
+  } else if key == "r" and @spring > 0 {
+    @moves.push(:rest)
+    @note_call("rested")
+    @end_turn_at(@runners[@turn].post)
+  } else {
+    return false
+  }
+
+  true
+}
+
+fn Model.keep(edit self, die: Int) {
+  post = @runners[@turn].post + @spring + die
+  is_wet = post < paddock.size and paddock[post] == '~'
+  if @spring > 0 {
+    @note_call(if is_wet { "fell" } else { "landed" })
+  }
+
+  @dice = none
+  @runners[@turn].post = post
+  @spring = die
+  if is_wet { @end_turn_at(@runners[@turn].last_rest) }
+}
+
+fn Model.note_call(edit self, deed: Str) {
+  call = Call { name: @runners[@turn].name, standing: @standing(), deed }
+  @calls.push(call)
+}
+
+fn Model.end_turn_at(edit self, post: Int) {
+  @runners[@turn].post = post
+  @runners[@turn].last_rest = post
+  @spring = 0
+  @turn = 1 - @turn
+}
+
+fn Model.is_boomers_turn(self) -> Bool { @runners[@turn].name == "Boomer" and not @is_over() }
+
+fn Model.best_key(self, odds: Odds) -> Text {
+  if @dice is some(dice) {
+    ranked = [1, 2, 3].sorted_by(n => (-odds.if_keeping(@standing(), dice[n - 1]), -dice[n - 1]))
+    return "{ranked[0]}"
+  }
+
+  outlook = odds.outlook(@standing())
+  if @spring > 0 and outlook.if_resting > outlook.if_hopping { "r" } else { "h" }
+}
+
+fn expect_same_race(tab: BrowserTab, model: Model) {
+  stored = tab.stored(:local, "race") else panic("the race wasn't saved")
+  expect json.decode<SavedRace>(stored).moves == model.moves
+  expect tab.texts(css(".score b"))
+    == model.runners.map(runner => "{min(runner.post, paddock.size)}")
+
+  var offered = List<Text>()
+  if model.dice is none and not model.is_over() {
+    offered = if model.spring == 0 { ["Hop"] } else { ["Hop on", "Rest"] }
+  }
+
+  expect tab.texts(css(".choices button:not([disabled]) strong")) == offered
+  expect tab.count(css("button.die:not([disabled])")) == if model.dice is none { 0 } else { 3 }
+}
+
+fn expect_same_chart(tab: BrowserTab, calls: [Call], odds: Odds) {
+  edges = tab.texts(css(".edge"))
+  expect edges.size == calls.size
+  for at, call in calls {
+    bar = ".gamble:nth-of-type({at + 1}):has(.did-{call.deed})"
+    outlook = odds.outlook(call.standing)
+    expect tab.name_of(css(bar))
+      .starts_with("{at + 1}. {call.name} at post {call.standing.mover.post}:")
+    expect edges[at] == words.signed_points(outlook.if_hopping - outlook.if_resting)
+  }
+}
+
+test "a race of random keys and reloads goes as the model says, and so does its chart"
+    with test_tabs, Cup = LoadedCup { rolls } {
+  set_time_limit(240s)
+  opponent = each("Boomer", "Misty")
+  tab = open_page()
+  tab.click("New race")
+  if opponent == "Misty" { tab.click("A friend taking turns on this screen") }
+  tab.click("Home Paddock 40 posts")
+  tab.click("Start")
+
+  odds = Odds(Fence(paddock))
+  keys = ["h", "h", "r", "1", "2", "3"]
+  var model = Model { runners: [Runner { name: "Rusty" }, Runner { name: opponent }] }
+  var generator = random.new(1)
+  while not model.is_over() {
+    // Half of the keys are good moves, or two careless friends would take too long to get home.
+    key = if generator.below(2) == 0 { model.best_key(odds) } else { keys[generator.below(6)] }
+    tab.press(key)
+    if model.press(key) {
+      wait(200ms)
+      tab.press(keys[generator.below(6)])  // This comes while the move is in the air.
+    }
+
+    wait(1400ms)
+    if generator.below(12) == 0 { tab.reload() }
+    if model.is_boomers_turn() {
+      tab.press(keys[generator.below(6)])
+      wait(1m)
+      while model.is_boomers_turn() { expect model.press(model.best_key(odds)) }
+    }
+
+    expect_same_race(tab, model)
+    expect Cup.roll.calls.size == model.rolls_used()
+  }
+
+  expect_same_chart(tab, model.calls, odds)
+  expect Set.of(model.calls.map(call => call.deed)).size == 3
+}
