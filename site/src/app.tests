@@ -135,6 +135,19 @@ test "a win ends the race, and the other side starts the rematch"
   expect commentary(tab) == ["The first kangaroo to reach post 60 wins.", "Misty, roll to hop"]
 }
 
+test "the rival starts its rematch by itself, and a reload remembers who went first"
+    with Cup = LoadedCup { rolls: winning_run + triples([4]) } {
+  set_time_limit(120s)
+  tab = open_page()
+  for _ in winning_run { hop(tab) }
+
+  tab.click("Race again")
+  wait(10s)
+  expect commentary(tab) == ["Boomer rested at post 4.", "Rusty, roll to hop"]
+  tab.reload()
+  expect commentary(tab) == ["Boomer rested at post 4.", "Rusty, roll to hop"]
+}
+
 test "the setup changes nothing until it's started, and a blank name gets the usual one" {
   tab = open_for_friends()
   tab.click("New race")

@@ -46,6 +46,16 @@ test "two tabs each run their own race at the same time"
   expect commentary(second)[0] == "Rusty hopped 6 posts to post 6."
 }
 
+test "of two tabs, the one that moved last is the one that's saved"
+    with Cup = LoadedCup { rolls: triples([2, 6]) } {
+  set_time_limit(120s)
+  (first, second) = (open_page(), open_page())
+  hop(first)
+  hop(second)
+  first.reload()
+  expect commentary(first)[0] == "Rusty hopped 6 posts to post 6."
+}
+
 test "a race goes on when it can't be saved" with Cup = LoadedCup { rolls: triples([6, 3]) } {
   tab = open_page()
   tab.set_storage_full(true)
