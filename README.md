@@ -24,30 +24,56 @@ A *chance of winning* always supposes that both sides play their best from then 
 
 ## What's proved
 
-These hold on any fence, for the code in site/src/rules. Reading where a fence's ditches are from its sketch is only tested.
+**The race,** on any fence:
 
 - A hop covers exactly the kept die plus the previous one, or the kept die alone at the start and after a rest or a fall.
-- A ditch and a rest do just what's said above. Every legal move is accepted, and any other changes nothing, so nobody can rest or roll again to get out of a bad roll.
+- The ditches are where the fence's sketch has them. A ditch and a rest do just what's said above. Every legal move is accepted, and any other changes nothing, so nobody can rest or roll again to get out of a bad roll.
 - A saved place is never lost, nobody is left in a ditch, and the waiting kangaroo never moves. There's at most one winner, and a finished race never changes.
-- The rival rests when it may and its calculated chance is higher for resting, and never otherwise. It keeps a die that it rates highest, and its moves are legal. That the calculation is right, and that it ends, are only tested.
-- The rival never sees a roll early. It takes dice from the cup only once it has decided to hop, takes them once, and plays those very dice. The compiler also checks that only the cup uses random numbers.
-- A call is faulted just when it gave up half a point or more of its calculated chance, however the dice then fell. Finding a race's calls is only tested.
+- A race's history is an unbroken chain of legal moves. Each is recorded once, and leaves the earlier ones as they were.
+- Replaying a saved race gives that very race back, with any dice that were waiting. Any other list of moves still gives a legal race from the start.
+
+**The rival:**
+
+- It rests when it may and its calculated chance is higher for resting, and never otherwise. It keeps a die that it rates highest, and its moves are legal. That the calculation is right, and that it ends, are only tested.
+- It never sees a roll early. It takes dice from the cup only once it has decided to hop, takes them once, and answers with those very dice.
+- For each of its moves, the page asks it once, about the race as it stands and with that fence's odds, and plays its answer. So it can't throw a bad roll away.
+
+**A person's moves:**
+
+- A choice makes at most one move, which is the chosen one, and is legal. It makes none on the rival's turn, or while another move is being acted out. A roll takes dice from the cup once, and plays them.
+- After each move, by either side, the page asks to save the lineup and every move so far.
+
+**The chart's figures:**
+
+- They have each choice between hopping and resting once, in order, and nothing else. Each has the race and the calculated odds from before the dice fell, and says rightly whether the kangaroo rested, landed or fell.
+- A call is faulted just when it gave up half a point or more of its calculated chance, however the dice then fell, and is a toss-up just when the two chances were closer than that. No verdict tells of something that didn't happen. A scorecard's count of good calls agrees with the chart.
+
+The compiler also checks, for every handler and task, that a race only moves by a person's choice or the rival's task, that nothing else takes dice, that the rival's task can't start the race over, and that only the cup uses random numbers.
+
+The proofs about the page suppose that its vars and tasks behave as Stet's experimental model says. Each is about a single move, and only promises that it's played if it runs to its end. A new race or a reload drops a hop or a rest that's still being acted out, though a reload keeps a roll. No proof says what's drawn.
 
 ## What's only tested
 
-- The chances, against a case worked by hand, a slow model that tries all 216 rolls, and figures from a separate solver.
-- That the dice are fair, that the ditch risk is right, and that luck and judgment add up to the result.
+- The chances: against a case worked by hand, a few figures from a separate solver, and a slow model that tries all 216 rolls. That model checks every pair of rests on the three fences, and every position on the Home Paddock and on short generated fences.
+- That the dice are fair, that the ditch risk is right, that luck and judgment add up to the result, and the line that shows the chance move by move.
 - That on each fence more spring means more risk on average, no rest leaves you stranded, and going first wins under 56% of races.
-- The page itself: that its buttons and keys make the right moves, what it says and draws, saving, starting over in mid-hop, and fitting a phone. The sounds are only tested to play without an error.
+- How moves fit together: that the rival moves on its own turns and no others, that every legal move is offered, that each button and key makes the right choice, who starts a rematch, and that a move in the air doesn't land in a new race.
+- That a save reaches the browser, reads back from its text, and is loaded when the page opens, with one tab or two.
+- What the page says and draws, including the chart, and fitting a phone. Two whole races of random keys and reloads are compared with a plain model, move by move and bar by bar. The sounds are only tested to play without an error.
+
+## What's checked as it runs
+
+Indexes and the ranges of numbers are checked wherever they aren't proved, as is that the rival isn't asked to move in a finished race. A save that can't be read gives a fresh race. Nothing stops someone from writing better dice into their own save, or trying a roll again in a second tab.
 
 ## The code
 
 | In site/src | What it has |
 |-|-|
 | rules/ | The race, the odds, the rival and the review, with no vars or views |
-| game.stet | The race on the screen, and the timing of its moves |
+| logbook.stet | The race that's being run, the only two ways to change it, and saving it |
+| game.stet | Who moves when, and the timing of the moves |
 | scene/ | The picture of the fence |
 | afterward/ | The charts |
-| app.stet and the rest | The page, its controls and what it saves |
+| app.stet and the rest | The page, its controls and the form of a save |
 
 It uses Stet's look, icons, dialog, shortcuts and data table. It leaves out tooltips, because a bar's details need a picture and have to work by touch, and extra/zoomable, because the picture follows the kangaroo by itself and the whole fence is drawn above it.
