@@ -14,6 +14,25 @@ test "a reload keeps the race, and doesn't get anyone out of a bad roll"
   expect tab.is_visible("Misty") and tab.is_visible("Spring 6")
 }
 
+test "a reload keeps a rest, a hop or a fall that's still being acted out"
+    with Cup = LoadedCup { rolls: [[6, 1, 1], [3, 1, 1]] } {
+  set_time_limit(120s)
+  (key, expected) = each(
+    ("r", "Rusty rested at post 6."),
+    ("1", "Rusty hopped 9 posts to post 15."),
+    ("2", "Splash! Rusty hit the ditch at post 13 and is back at the start."),
+  )
+  tab = open_for_friends()
+  hop(tab)
+  if key != "r" { roll(tab) }
+  told = commentary(tab)
+  tab.press(key)
+  wait(500ms)
+  expect commentary(tab) == told  // The words don't run ahead of the picture.
+  tab.reload()
+  expect commentary(tab)[0] == expected
+}
+
 test "the rival carries on after a reload" with Cup = LoadedCup { rolls: triples([3, 4]) } {
   tab = open_page()
   hop(tab)
