@@ -123,6 +123,9 @@ fn perform(move: Move) {
   claim logbook.enter(move) called and logbook.enter.calls.size == 1
   claim after logbook.enter returned _ { logbook.save called }
 
+  // The page can be closed at any moment, so that's done before any of the move is seen.
+  claim before show(_, _) { logbook.enter called and logbook.save called }
+
   match move {
     :roll(roll) => await throw_dice(roll)
     :keep(slot) => await hop(slot)
@@ -138,20 +141,17 @@ fn throw_dice(roll: Roll) {
   claim before History.play(story, _) { story == old logbook.story }
 
   play(:roll(roll))
-  @acting = :rolling
   sound.rattle()
-  await sleep(400ms)
+  await show(:rolling, 400ms)
 }
 
 fn hop(slot: Slot) {
   post = @now.landing(slot) else panic("a die is only kept after a roll")
-  @acting = :hopping(slot)
   sound.boing(post - @now.standing.mover.post)
-  await sleep(600ms)
+  await show(:hopping(slot), 600ms)
   if @now.fence.is_ditch(post) {
-    @acting = :sinking(slot)
     sound.splash()
-    await sleep(900ms)
+    await show(:sinking(slot), 900ms)
   }
 
   play(:keep(slot))
@@ -159,10 +159,14 @@ fn hop(slot: Slot) {
 }
 
 fn doze() {
-  @acting = :dozing
   sound.sigh()
-  await sleep(700ms)
+  await show(:dozing, 700ms)
   play(:rest)
+}
+
+fn show(motion: Motion, time: Duration) {
+  @acting = motion
+  await sleep(time)
 }
 
 fn play(move: Move) {
