@@ -41,7 +41,7 @@ A *chance of winning* always supposes that both sides play their best from then 
 **A person's moves:**
 
 - A choice makes at most one move, which is the chosen one, and is legal. It makes none on the rival's turn, or while another move is being acted out. A roll takes dice from the cup once, and plays them.
-- After each move, by either side, the page asks to save the lineup and every move so far.
+- After each move, by either side, the page asks to save the lineup and every move so far, and does so before the move is acted out.
 
 **The chart's figures:**
 
@@ -50,7 +50,7 @@ A *chance of winning* always supposes that both sides play their best from then 
 
 The compiler also checks, for every handler and task, that a race only moves by a person's choice or the rival's task, that nothing else takes dice, that the rival's task can't start the race over, and that only the cup uses random numbers.
 
-The proofs about the page suppose that its vars and tasks behave as Stet's experimental model says. Each is about a single move, and only promises that it's played if it runs to its end. A new race or a reload drops a hop or a rest that's still being acted out, though a reload keeps a roll. No proof says what's drawn.
+The proofs about the page suppose that its vars and tasks behave as Stet's experimental model says. Each is about a single move. No proof says what's drawn.
 
 ## What's only tested
 

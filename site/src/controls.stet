@@ -32,7 +32,7 @@ fn show_gambles() {
 view Commentary() {
   <div class="commentary" role="status">
     <p>
-      if game.story.steps.last() is some(step) {
+      if game.last_step is some(step) {
         {words.what_happened(step, game.name_of(step.before.turn))}
       } else {
         "The first kangaroo to reach post {game.now.fence.finish()} wins."

@@ -2,10 +2,9 @@
 import ./logbook
 import ./motion { Motion }
 import ./rules/cup { Cup }
-import ./rules/dice { Roll, Slot }
-import ./rules/history { History }
+import ./rules/dice { Slot }
 import ./rules/odds { Odds }
-import ./rules/race { Move, Side }
+import ./rules/race { Move, Race, Side }
 import ./rules/rival
 import ./setup { Setup }
 import ./sound
@@ -18,7 +17,12 @@ var races_started = 0
 
 pub live lineup = logbook.lineup
 pub live story = logbook.story
-pub live now = @story.now
+
+// The picture and the words stay a move behind until a hop or a rest has been acted out.
+live steps_shown = @story.steps.size - if @acting.hides_result() { 1 } else { 0 }
+pub live last_step = @story.steps.get(@steps_shown - 1)
+pub live now = if @acting.hides_result() { @story.steps[@steps_shown].before } else { @story.now }
+
 pub live is_under_way = not @story.steps.is_empty() and @now.winner() is none
 pub live is_rivals_turn = @lineup.is_rival(@now.turn) and @now.winner() is none
 
@@ -33,13 +37,12 @@ pub live can_rest = @is_awaiting_person and @now.allows(:rest)
 
 pub fn name_of(side: Side) -> Text { @lineup.name_of(side) }
 
-// A move that's still being acted out is dropped, so that it can't land in the new race.
 pub fn start(chosen: Setup) {
   claim logbook.begin(chosen) called and logbook.save called
 
-  choose.stop()
-  logbook.begin(chosen)
+  act_out.stop()
   @acting = :still
+  logbook.begin(chosen)
   @races_started += 1
   logbook.save()
 }
@@ -48,16 +51,14 @@ pub fn start(chosen: Setup) {
 pub fn rematch() { start(Setup { ..@lineup, first: @lineup.first.other() }) }
 
 task rival_plays {
-  run while @is_rivals_turn
+  run while @is_rivals_turn and @acting == :still
   restart on @races_started
 
   // The rival can't start over to get out of a race that it's losing.
   claim never uses logbook.begin
 
-  while @is_rivals_turn {
-    await sleep(thinking_time)
-    await move_for_rival()
-  }
+  await sleep(thinking_time)
+  move_for_rival()
 }
 
 fn move_for_rival() {
@@ -72,7 +73,7 @@ fn move_for_rival() {
   claim before logbook.enter(move) { rival.next_move returned move }
   claim never uses Cup except [rival.next_move]
 
-  await perform(rival.next_move(@chances, @now))
+  perform(rival.next_move(@chances, @story.now))
 }
 
 pub type Choice = roll | keep(Slot) | rest
@@ -85,9 +86,7 @@ spec fn choice_of(move: Move) -> Choice {
   }
 }
 
-pub action choose(choice: Choice) {
-  skip if running
-
+pub fn choose(choice: Choice) {
   // A person can't make the rival's move, an illegal one, or one while another is being acted out.
   claim before logbook.enter(move) {
     not old @lineup.is_rival(@now.turn) and (old @now).allows(move) and old @acting == :still
@@ -103,9 +102,9 @@ pub action choose(choice: Choice) {
   }
 
   match choice {
-    :roll => if @can_roll { await roll_for_person() }
-    :keep(slot) => if @can_keep { await perform(:keep(slot)) }
-    :rest => if @can_rest { await perform(:rest) }
+    :roll => if @can_roll { roll_for_person() }
+    :keep(slot) => if @can_keep { perform(:keep(slot)) }
+    :rest => if @can_rest { perform(:rest) }
   }
 }
 
@@ -113,10 +112,9 @@ fn roll_for_person() {
   // Dice are taken once, and can't be thrown away.
   claim Cup.roll.calls.size == 1 and logbook.enter.calls.size == 1
 
-  await perform(:roll(Cup.roll()))
+  perform(:roll(Cup.roll()))
 }
 
-// The waits here match the animations in the style sheets.
 fn perform(move: Move) {
   // This very move is entered, once, and the race is then saved.
   claim before logbook.enter(entered) { entered == move }
@@ -126,50 +124,47 @@ fn perform(move: Move) {
   // The page can be closed at any moment, so that's done before any of the move is seen.
   claim before show(_, _) { logbook.enter called and logbook.save called }
 
+  race = @now
+  logbook.enter(move)
+  logbook.save()
+  act_out(race, move)
+}
+
+// The waits here match the animations in the style sheets.
+action act_out(race: Race, move: Move) {
+  restart if running
+
   match move {
-    :roll(roll) => await throw_dice(roll)
-    :keep(slot) => await hop(slot)
+    :roll(_) => await throw_dice()
+    :keep(slot) => await hop(race, slot)
     :rest => await doze()
   }
 
   @acting = :still
+  if @now.winner() is not none { sound.fanfare() }
 }
 
-// A roll is saved before it's seen, so that reloading the page can't buy another.
-fn throw_dice(roll: Roll) {
-  // This rules out a wait before the roll is entered, since the race could change during one.
-  claim before History.play(story, _) { story == old logbook.story }
-
-  play(:roll(roll))
+fn throw_dice() {
   sound.rattle()
   await show(:rolling, 400ms)
 }
 
-fn hop(slot: Slot) {
-  post = @now.landing(slot) else panic("a die is only kept after a roll")
-  sound.boing(post - @now.standing.mover.post)
+fn hop(race: Race, slot: Slot) {
+  post = race.landing(slot) else panic("a die is only kept after a roll")
+  sound.boing(post - race.standing.mover.post)
   await show(:hopping(slot), 600ms)
-  if @now.fence.is_ditch(post) {
+  if race.fence.is_ditch(post) {
     sound.splash()
     await show(:sinking(slot), 900ms)
   }
-
-  play(:keep(slot))
-  if @now.winner() is not none { sound.fanfare() }
 }
 
 fn doze() {
   sound.sigh()
   await show(:dozing, 700ms)
-  play(:rest)
 }
 
 fn show(motion: Motion, time: Duration) {
   @acting = motion
   await sleep(time)
-}
-
-fn play(move: Move) {
-  logbook.enter(move)
-  logbook.save()
 }

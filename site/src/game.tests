@@ -4,7 +4,7 @@ import json
 import random
 import test_tabs { BrowserTab, css, wait }
 import ./helpers { LoadedCup, open_page }
-import ./rules/dice { Die }
+import ./rules/dice { Die, Roll }
 import ./rules/fence { Fence }
 import ./rules/kangaroo { Kangaroo }
 import ./rules/race { Standing }
