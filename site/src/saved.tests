@@ -75,6 +75,40 @@ test "of two tabs, the one that moved last is the one that's saved"
   expect commentary(first)[0] == "Rusty hopped 6 posts to post 6."
 }
 
+test "a move in a forgotten tab doesn't wipe out the race"
+    with Cup = LoadedCup { rolls: triples([6, 3, 6]) } {
+  set_time_limit(120s)
+  (forgotten, used) = (open_page(), open_page())
+  hop(used)
+  hop(used)
+  used.close()
+  roll(forgotten)
+  forgotten.reload()
+  expect forgotten.texts(css(".score b")) == ["15", "0"]
+}
+
+test "nobody can look at a roll in one tab, and then rest in another"
+    with Cup = LoadedCup { rolls: [[6, 1, 1], [1, 2, 4]] } {
+  set_time_limit(120s)
+  first = open_for_friends()
+  hop(first)
+  roll(open_page())
+  first.press("r")
+  wait(1s)
+  expect commentary(first) == ["Rusty rolled 1, 2 and 4.", "All ditches! Rusty, pick your splash"]
+}
+
+test "a second tab doesn't give the rival a second try"
+    with Cup = LoadedCup { rolls: triples([3, 3, 4]) } {
+  set_time_limit(120s)
+  first = open_page()
+  hop(first)
+  second = open_page()
+  wait(20s)
+  expect commentary(second)[0] == "Splash! Boomer hit the ditch at post 3 and is back at the start."
+  expect commentary(first) == commentary(second) and Cup.roll.calls.size == 2
+}
+
 test "a race goes on when it can't be saved" with Cup = LoadedCup { rolls: triples([6, 3]) } {
   tab = open_page()
   tab.set_storage_full(true)
