@@ -16,7 +16,7 @@ It's written in Stet, whose pages are experimental, and it has only been tried i
 - **Rest** (R) saves your place, loses your spring and ends your turn. You can rest after any hop, but not once you've rolled again.
 - The first to reach the last post, or pass it, wins. The other side goes first in a rematch.
 
-**New race** picks the opponent, the names and one of three fences. **Show the odds** puts your chance of winning on the choices as you play. A reload keeps the race. Each tab runs its own, and the one that moved last is the one that's saved.
+**New race** picks the opponent, the names and one of three fences. **Show the odds** puts your chance of winning on the choices as you play. A reload keeps the race. Every tab of one browser shows that same race, and it can be played from any of them.
 
 The brief doesn't say when a turn ends, so that rule is this page's own. So is having to hop once before resting, without which two players could pass for ever.
 

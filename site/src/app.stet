@@ -17,6 +17,7 @@ claim never uses Cup except [game.roll_for_person, game.move_for_rival]
 claim never uses logbook.enter except [game.choose, game.move_for_rival]
 claim never uses game.move_for_rival except [game.rival_plays]
 claim never uses logbook.begin except [game.start]
+claim never uses logbook.load except [game.follow_other_tab]
 
 view Page() {
   var is_setting_up = false

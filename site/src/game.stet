@@ -12,8 +12,13 @@ import ./sound
 // The rival pauses before each move, so that a person can follow it.
 const thinking_time = 900ms
 
+// Only the tab that moved last plays for the rival. Another takes over after this long, which is
+// more than any move takes, in case that one has been closed.
+const takeover_time = 4s
+
 pub var acting = Motion.still
-var races_started = 0
+var races_shown = 0
+var is_following = false
 
 pub live lineup = logbook.lineup
 pub live story = logbook.story
@@ -40,11 +45,22 @@ pub fn name_of(side: Side) -> Text { @lineup.name_of(side) }
 pub fn start(chosen: Setup) {
   claim logbook.begin(chosen) called and logbook.save called
 
+  clear_stage()
+  @is_following = false
+  logbook.begin(chosen)
+  logbook.save()
+}
+
+pub fn follow_other_tab() {
+  clear_stage()
+  @is_following = true
+  logbook.load()
+}
+
+fn clear_stage() {
   act_out.stop()
   @acting = :still
-  logbook.begin(chosen)
-  @races_started += 1
-  logbook.save()
+  @races_shown += 1
 }
 
 // Going first is a small advantage, so it alternates.
@@ -52,12 +68,12 @@ pub fn rematch() { start(Setup { ..@lineup, first: @lineup.first.other() }) }
 
 task rival_plays {
   run while @is_rivals_turn and @acting == :still
-  restart on @races_started
+  restart on @races_shown
 
   // The rival can't start over to get out of a race that it's losing.
   claim never uses logbook.begin
 
-  await sleep(thinking_time)
+  await sleep(if @is_following { takeover_time } else { thinking_time })
   move_for_rival()
 }
 
@@ -127,6 +143,7 @@ fn perform(move: Move) {
   race = @now
   logbook.enter(move)
   logbook.save()
+  @is_following = false
   act_out(race, move)
 }
 

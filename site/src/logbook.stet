@@ -1,13 +1,13 @@
-// The race that's being run, and its copy in the browser. Only a var's own file can change it, so
-// `begin` and `enter` are the only ways that the race changes, and nothing can take a move back.
+// The race that's being run, and its copy in the browser, which every tab shares. Only a var's own
+// file can change it, so `begin`, `enter` and `load` are the only ways that the race changes.
 import storage
+import ./game
 import ./rules/history { History, is_after_playing }
 import ./rules/race { Move }
 import ./saved { SavedRace }
 import ./setup { Setup }
 
-// This is only read as the page opens, so that two tabs can't move each other's kangaroos.
-live last_race = storage.slot("race", SavedRace {})
+live last_race = storage.slot("race", SavedRace {}, on.outside_change: game.follow_other_tab())
 
 pub var lineup = @last_race.value.lineup
 pub var story = @last_race.value.replay()
@@ -23,6 +23,21 @@ pub fn enter(move: Move) {
   claim is_after_playing(old @story, move, @story) and @lineup == old @lineup
 
   @story.play(move)
+}
+
+// If the save has been erased or can't be read, the race on the screen is the only copy, and stays.
+pub fn load() {
+  kept = @last_race.found else return
+  @lineup = kept.lineup
+  @story = kept.replay()
+}
+
+// A browser may freeze a hidden tab, which then doesn't hear what the others save.
+task catch_up_on_waking {
+  loop {
+    await Window.wait_for(["visibilitychange"])
+    @last_race.read_again()
+  }
 }
 
 pub fn save() {

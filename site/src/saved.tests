@@ -53,26 +53,62 @@ test "a damaged save, or one with illegal moves, gives a fresh race" {
   expect commentary(tab) == ["The first kangaroo to reach post 60 wins.", "Rusty, roll to hop"]
 }
 
-test "two tabs each run their own race at the same time"
-    with Cup = LoadedCup { rolls: [[2, 4, 6], [2, 4, 6]] } {
+test "two tabs that are pressed at the same time share one roll and one hop"
+    with Cup = LoadedCup { rolls: [[2, 4, 6]] } {
+  set_time_limit(120s)
   (first, second) = (open_page(), open_page())
-  roll(first)
-  roll(second)
-  first.click(css(".die:nth-of-type(1)"))
-  second.click(css(".die:nth-of-type(3)"))
+  first.press("h")
+  second.press("h")
+  wait(450ms)
+  first.press("1")
+  second.press("3")
   wait(1s)
-  expect commentary(first)[0] == "Rusty hopped 2 posts to post 2."
-  expect commentary(second)[0] == "Rusty hopped 6 posts to post 6."
+  for tab in [first, second] {
+    expect commentary(tab)[0] == "Rusty hopped 2 posts to post 2."
+  }
 }
 
-test "of two tabs, the one that moved last is the one that's saved"
-    with Cup = LoadedCup { rolls: triples([2, 6]) } {
+test "a new race in another tab replaces one that's being acted out"
+    with Cup = LoadedCup { rolls: triples([3]) } {
+  set_time_limit(120s)
+  first = open_page()
+  roll(first)
+  first.press("1")
+  _ = open_for_friends()
+  expect first.is_visible("Misty") and first.is_enabled(css("#roll"))
+  wait(10s)
+  expect commentary(first) == ["The first kangaroo to reach post 60 wins.", "Rusty, roll to hop"]
+}
+
+test "the rival carries on in one tab when the other is closed"
+    with Cup = LoadedCup { rolls: triples([3, 4]) } {
   set_time_limit(120s)
   (first, second) = (open_page(), open_page())
   hop(first)
-  hop(second)
-  first.reload()
-  expect commentary(first)[0] == "Rusty hopped 6 posts to post 6."
+  wait(1s)
+  first.close()
+  wait(10s)
+  expect commentary(second) == ["Boomer rested at post 4.", "Rusty, roll to hop"]
+}
+
+test "a tab that slept through another's moves catches up when it wakes" {
+  tab = open_page()
+  tab.hide()
+  elsewhere = SavedRace { moves: [:roll([6, 6, 6]), :keep(0)] }
+  tab.store(:local, "race", json.encode(elsewhere), is_heard: false)
+  tab.show()
+  expect tab.texts(css(".score b")) == ["6", "0"]
+}
+
+test "a race goes on when its save is erased or damaged"
+    with Cup = LoadedCup { rolls: triples([6, 3]) } {
+  set_time_limit(120s)
+  tab = open_page()
+  hop(tab)
+  tab.store(:local, "race", each(none, some("nonsense")))
+  hop(tab)
+  tab.reload()
+  expect commentary(tab)[0] == "Rusty hopped 9 posts to post 15."
 }
 
 test "a move in a forgotten tab doesn't wipe out the race"
@@ -110,7 +146,10 @@ test "a second tab doesn't give the rival a second try"
 }
 
 test "a race goes on when it can't be saved" with Cup = LoadedCup { rolls: triples([6, 3]) } {
-  tab = open_page()
+  set_time_limit(120s)
+
+  // Setting up for friends leaves an older save, which mustn't come back.
+  tab = if each(false, true) { open_for_friends() } else { open_page() }
   tab.set_storage_full(true)
   hop(tab)
   hop(tab)
