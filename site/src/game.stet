@@ -89,6 +89,7 @@ fn move_for_rival() {
   claim before logbook.enter(move) { rival.next_move returned move }
   claim never uses Cup except [rival.next_move]
 
+  if not @lineup.is_rival(@story.now.turn) { panic("the rival only moves on its own turn") }
   perform(rival.next_move(@chances, @story.now))
 }
 
@@ -102,14 +103,25 @@ spec fn choice_of(move: Move) -> Choice {
   }
 }
 
-pub fn choose(choice: Choice) {
-  // A person can't make the rival's move, an illegal one, or one while another is being acted out.
-  claim before logbook.enter(move) {
-    not old @lineup.is_rival(@now.turn) and (old @now).allows(move) and old @acting == :still
+spec fn is_open(race: Race, choice: Choice) -> Bool {
+  match choice {
+    :roll => race.winner() is none and race.roll is none
+    :keep(slot) => race.allows(:keep(slot))
+    :rest => race.allows(:rest)
   }
+}
 
-  // A press makes at most one move, which is the one that was chosen.
-  claim logbook.enter.calls.size <= 1
+pub fn choose(choice: Choice) {
+  // A press makes one move if it's legal, it's a person's turn and nothing is being acted out.
+  // Otherwise it makes none, and takes no dice.
+  spec race = old logbook.story.now
+  spec is_persons_turn = race.turn == :red or old logbook.lineup.opponent == :friend
+  spec is_accepted = is_persons_turn and old @acting == :still and is_open(race, choice)
+  claim logbook.enter.calls.size == if is_accepted { 1 } else { 0 }
+  claim Cup.roll.calls.size == if is_accepted and choice == :roll { 1 } else { 0 }
+  claim before logbook.enter(move) { race.allows(move) }
+
+  // The move is the one that was chosen.
   claim before logbook.enter(move) { choice_of(move) == choice }
 
   // Its dice are the ones that came from the cup.

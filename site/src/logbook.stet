@@ -27,6 +27,12 @@ pub fn enter(move: Move) {
 
 // If the save has been erased or can't be read, the race on the screen is the only copy, and stays.
 pub fn load() {
+  claim if old @last_race.found is some(kept) {
+    @lineup == kept.lineup and @story == kept.replay()
+  } else {
+    @lineup == old @lineup and @story == old @story
+  }
+
   kept = @last_race.found else return
   @lineup = kept.lineup
   @story = kept.replay()
