@@ -12,5 +12,7 @@ pub const commands: List<Command<Choice>> = [
 var listener = shortcuts.Listener()
 
 pub fn press(event: KeyEvent) {
+  // A move can't be taken back, so each needs a press of its own.
+  if event.repeat { return }
   if @listener.press(event, commands) is some(choice) { game.choose(choice) }
 }
