@@ -1,5 +1,5 @@
 import test_tabs { css, wait }
-import ./helpers { LoadedCup, commentary, open_page, roll, triples }
+import ./helpers { LoadedCup, commentary, open_page, roll, triples, winning_run }
 import ./rules/cup { Cup }
 
 with test_tabs
@@ -13,4 +13,21 @@ test "turning on the odds by keyboard as a hop lands doesn't take the next gambl
   wait(700ms)
   tab.press("space")
   expect commentary(tab)[1] == "Rusty, hop on or rest?" and tab.is_checked("Show the odds")
+}
+
+test "no move, by either side, takes the focus from a control in the masthead"
+    with Cup = LoadedCup { rolls: triples([3, 4]) + winning_run } {
+  set_time_limit(120s)
+  tab = open_page()
+  for at in 0..=winning_run.size {
+    control = ["Sound", "Show the odds", "New race"][at % 3]
+    for key in ["h", "1"] {
+      tab.press(key)
+      tab.focus(control)
+      wait(8s)
+      expect tab.is_focused(control)
+    }
+  }
+
+  expect tab.is_visible("Rusty wins!")
 }
