@@ -9,7 +9,26 @@ import ./words
 
 live mover = game.now.standing.mover
 
+live next_control: Str? = if game.can_roll {
+  "roll"
+} else if game.can_keep {
+  "tray"
+} else if game.now.winner() is not none {
+  "see-gambles"
+} else {
+  none
+}
+
 pub view Controls() {
+  // The focus stays in the masthead if someone has put it there, or their next press would be a
+  // hop.
+  task lead_focus {
+    restart on @next_control
+
+    id = @next_control else return
+    if Window.find("header :focus", "id").is_empty() { Window.focus(id) }
+  }
+
   <div class="controls side-{game.now.turn.name}">
     <Commentary/>
     if game.now.winner() is none {
@@ -17,7 +36,9 @@ pub view Controls() {
       <Choices/>
     } else {
       <div class="afterward">
-        <button class="primary" autofocus on.click={show_gambles()}>"See the gambles"</button>
+        <button id="see-gambles" class="primary" on.click={show_gambles()}>
+          "See the gambles"
+        </button>
         <button on.click={game.rematch()}>"Race again"</button>
       </div>
     }
@@ -51,7 +72,7 @@ view Commentary() {
 
 // The focus comes to the tray and not to a die, so that a second press of Enter can't keep one.
 view Tray() {
-  <div class="tray" role="group" aria-label="Dice" tabindex="-1" autofocus={game.can_keep}>
+  <div id="tray" class="tray" role="group" aria-label="Dice" tabindex="-1">
     <div class="spring">
       <BigDie die={@mover.spring}/>
       <strong>
@@ -119,12 +140,7 @@ view Choices() {
   live doomed = @mover.doomed_rolls(game.now.fence)
 
   <div class="choices">
-    <button
-      id="roll"
-      disabled={not game.can_roll}
-      autofocus={game.can_roll}
-      on.click={game.choose(:roll)}
-    >
+    <button id="roll" disabled={not game.can_roll} on.click={game.choose(:roll)}>
       <strong>
         if @mover.spring is none { "Hop" } else { "Hop on" }
       </strong>

@@ -1,5 +1,5 @@
 import test_tabs { css, wait }
-import ./helpers { LoadedCup, commentary, open_page, roll, triples, winning_run }
+import ./helpers { LoadedCup, commentary, hop, open_page, roll, triples, winning_run }
 import ./rules/cup { Cup }
 
 with test_tabs
@@ -30,4 +30,29 @@ test "no move, by either side, takes the focus from a control in the masthead"
   }
 
   expect tab.is_visible("Rusty wins!")
+}
+
+test "otherwise the focus leads through a race, so that Enter and Tab can play it"
+    with Cup = LoadedCup { rolls: winning_run } {
+  set_time_limit(120s)
+  tab = open_page()
+  for _ in winning_run {
+    for key in ["enter", "tab", "enter"] {
+      tab.press(key)
+      wait(700ms)
+    }
+  }
+
+  expect tab.is_focused("See the gambles")
+}
+
+test "the rival's turn doesn't disturb someone who's setting up a race"
+    with Cup = LoadedCup { rolls: triples([3, 4]) } {
+  set_time_limit(120s)
+  tab = open_page()
+  hop(tab)
+  tab.click("New race")
+  tab.focus("Your kangaroo")
+  wait(10s)
+  expect tab.is_focused("Your kangaroo") and Cup.roll.calls.size == 2
 }
