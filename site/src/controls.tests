@@ -1,5 +1,7 @@
 import test_tabs { css, wait }
-import ./helpers { LoadedCup, commentary, hop, open_page, roll, triples, winning_run }
+import ./helpers {
+  LoadedCup, commentary, hop, open_for_friends, open_page, rest, roll, triples, winning_run,
+}
 import ./rules/cup { Cup }
 
 with test_tabs
@@ -55,4 +57,25 @@ test "the rival's turn doesn't disturb someone who's setting up a race"
   tab.focus("Your kangaroo")
   wait(10s)
   expect tab.is_focused("Your kangaroo") and Cup.roll.calls.size == 2
+}
+
+// Rusty ends up at post 52, where a hop wins 99.954% of races.
+test "a hop that can still lose isn't shown as certain to win"
+    with Cup = LoadedCup { rolls: triples([6, 3, 6, 3, 6, 2, 2, 1, 4, 6]) } {
+  set_time_limit(120s)
+  tab = open_for_friends()
+  for hops in [5, 1] {
+    for _ in 0..hops { hop(tab) }
+    rest(tab)
+  }
+
+  for _ in 0..3 { hop(tab) }
+  tab.click("Show the odds")
+  expect tab.texts(css("#roll small")) == ["<1% ditch risk", "wins >99.9%"]
+
+  hop(tab)
+  tab.click(css(".gamble:last-of-type"))
+  tab.click("Every gamble in figures")
+  expect tab.texts(css(".moment b"))[0] == "wins >99.9%"
+  expect tab.texts(css("tbody tr:last-of-type td"))[5] == ">99.9%"
 }
