@@ -128,7 +128,7 @@ fn describe_keeping(race: Race, die: Die) -> (Text, Text) {
   ("Post {landing}", "then {words.risk(landed.doomed_rolls(race.fence))} risk")
 }
 
-fn wins(chance: Chance) -> Text { "wins {words.points(chance)}%" }
+fn wins(chance: Chance) -> Text { "wins {words.percent(chance)}" }
 
 view Choices() {
   live outlook = if preferences.shows_odds and game.can_rest {

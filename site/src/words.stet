@@ -1,5 +1,5 @@
 // The sentences that tell the race.
-import ./rules/chance
+import ./rules/chance { Chance, certain }
 import ./rules/dice
 import ./rules/history { Step }
 import ./rules/race { Race }
@@ -9,8 +9,8 @@ pub fn posts(count: Int) -> Text { count.with_noun("post", "posts") }
 
 // A small risk is never rounded down to none.
 pub fn risk(doomed_rolls: Int) -> Text {
-  percent = (doomed_rolls * 100 + dice.possible_rolls / 2) / dice.possible_rolls
-  if percent == 0 and doomed_rolls > 0 { "<1%" } else { "{percent}%" }
+  rounded = (doomed_rolls * 100 + dice.possible_rolls / 2) / dice.possible_rolls
+  if rounded == 0 and doomed_rolls > 0 { "<1%" } else { "{rounded}%" }
 }
 
 expect [0, 1, 8, 27, 64, 125].map(risk) == ["0%", "<1%", "4%", "13%", "30%", "58%"]
@@ -51,6 +51,14 @@ pub fn what_next(race: Race, name: Str) -> Text {
 
 // A chance, or a difference between two, in percentage points.
 pub fn points(amount: Int) -> Text { (F64(amount.abs()) / F64(chance.one_percent)).to_fixed(1) }
+
+pub fn percent(of_winning: Chance) -> Text { "{points(of_winning)}%" }
+
+test "a chance reads as certain or hopeless just when it is" (drawn: Chance) {
+  gap = drawn / each(1, 1000, 1_000_000)
+  expect (percent(gap) == "0.0%") == (gap == 0)
+  expect (percent(certain - gap) == "100.0%") == (gap == 0)
+}
 
 pub fn signed_points(amount: Int) -> Text {
   size = points(amount)

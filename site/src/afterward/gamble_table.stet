@@ -53,8 +53,8 @@ pub view GambleTable(gambles: [Gamble]) {
     view cell(row, field) {
       match field {
         "doomed_rolls" => "{words.risk(row.doomed_rolls)}"
-        "if_hopping" => "{words.points(row.if_hopping)}%"
-        "if_resting" => "{words.points(row.if_resting)}%"
+        "if_hopping" => "{words.percent(row.if_hopping)}"
+        "if_resting" => "{words.percent(row.if_resting)}"
         "verdict" => <VerdictBadge verdict={row.verdict}/>
         else => "{@table.cell_text(row, field)}"
       }

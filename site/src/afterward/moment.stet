@@ -39,7 +39,7 @@ view Option(label: Str, chance: Chance, is_taken: Bool) {
     <span>
       {label} if is_taken { " (chosen)" }
     </span>
-    <b>"wins {words.points(chance)}%"</b>
+    <b>"wins {words.percent(chance)}"</b>
     <span class="gauge"><span style.width="{F64(chance) / F64(one_percent)}%"></span></span>
   </div>
 }

@@ -32,5 +32,5 @@ pub view SwingChart(swings: [Chance], marked: Int) {
 
 fn describe(swings: [Chance]) -> Text {
   (lowest, highest) = (swings.min() else 0, swings.max() else 0)
-  "The chance was {words.points(lowest)}% at its lowest and {words.points(highest)}% at its highest."
+  "The chance was {words.percent(lowest)} at its lowest and {words.percent(highest)} at its highest."
 }
