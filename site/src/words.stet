@@ -52,7 +52,14 @@ pub fn what_next(race: Race, name: Str) -> Text {
 // A chance, or a difference between two, in percentage points.
 pub fn points(amount: Int) -> Text { (F64(amount.abs()) / F64(chance.one_percent)).to_fixed(1) }
 
-pub fn percent(of_winning: Chance) -> Text { "{points(of_winning)}%" }
+// A race that could still go either way is never rounded to won or lost.
+pub fn percent(of_winning: Chance) -> Text {
+  match points(of_winning) {
+    "0.0" if of_winning > 0 => "<0.1%"
+    "100.0" if of_winning < certain => ">99.9%"
+    else => "{points(of_winning)}%"
+  }
+}
 
 test "a chance reads as certain or hopeless just when it is" (drawn: Chance) {
   gap = drawn / each(1, 1000, 1_000_000)
