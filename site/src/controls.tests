@@ -1,4 +1,4 @@
-import test_tabs { css, wait }
+import test_tabs { BoundingBox, css, wait }
 import ./helpers {
   LoadedCup, commentary, hop, open_for_friends, open_page, rest, roll, triples, winning_run,
 }
@@ -78,4 +78,16 @@ test "a hop that can still lose isn't shown as certain to win"
   tab.click("Every gamble in figures")
   expect tab.texts(css(".moment b"))[0] == "wins >99.9%"
   expect tab.texts(css("tbody tr:last-of-type td"))[5] == ">99.9%"
+}
+
+fn are_apart(boxes: [BoundingBox]) -> Bool {
+  boxes.all(box => boxes.count(other => box.overlaps(other)) == 1)
+}
+
+test "the risks under the dice can be read on a small phone"
+    with Cup = LoadedCup { rolls: [[6, 4, 6]] } {
+  tab = open_page()
+  tab.resize(360, 720)
+  roll(tab)
+  expect are_apart(tab.bounding_boxes(css(".die small")))
 }
