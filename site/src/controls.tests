@@ -91,3 +91,25 @@ test "the risks under the dice can be read on a small phone"
   roll(tab)
   expect are_apart(tab.bounding_boxes(css(".die small")))
 }
+
+test "at any width, no words in the controls overlap, and a roll doesn't shift the buttons"
+    with Cup = LoadedCup { rolls: [[6, 4, 6]] } {
+  set_time_limit(120s)
+  widths = [320, 340, 360, 390, 420, 440, 700, 1001, 1280]
+  tab = open_page()
+  var places = List<BoundingBox>()
+  for width in widths {
+    tab.resize(width, 1200)
+    places.push(tab.bounding_box(css("#roll")))
+  }
+
+  roll(tab)
+  for shows_odds in [false, true] {
+    if shows_odds { tab.click("Show the odds") }
+    for at, width in widths {
+      tab.resize(width, 1200)
+      expect are_apart(tab.bounding_boxes(css(".controls :is(strong, small)")))
+      expect tab.bounding_box(css("#roll")) == places[at]
+    }
+  }
+}
