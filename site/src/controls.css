@@ -15,7 +15,7 @@
   grid-template-columns: minmax(0, 5.5rem) 1rem repeat(3, minmax(0, 6rem));
   justify-content: center;
   align-items: start;
-  min-height: 7.25rem;
+  min-height: 7.5rem;
   outline: none;
 }
 
@@ -68,4 +68,10 @@
   .controls { grid-template-columns: minmax(0, 30rem); justify-content: center; padding: 0.75rem }
   .commentary { display: grid; align-content: center; min-height: 4.75rem; text-align: center }
   .commentary h2 { font-size: 1.1rem }
+}
+
+/* The captions take two lines here. Room is kept for them, so that a roll doesn't move the buttons. */
+@media (max-width: 420px) {
+  .tray { min-height: 8.5rem }
+  .tray small { padding-inline: 0.25rem; white-space: normal }
 }
