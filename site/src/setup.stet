@@ -1,5 +1,6 @@
 // Who's racing, and where.
 import json { Json }
+import unicode
 import ./rules/course { Course }
 import ./rules/kangaroo { resting_at }
 import ./rules/race { Race, Side }
@@ -28,7 +29,7 @@ pub fn Setup.is_rival(self, side: Side) -> Bool { side == :blue and @opponent ==
 
 pub fn Setup.name_of(self, side: Side) -> Text {
   if @is_rival(side) { return "Boomer" }
-  typed = if side == :red { @red_name.trim() } else { @blue_name.trim() }
+  typed = unicode.trim(if side == :red { @red_name } else { @blue_name })
   if typed.is_empty() { default_name(side) } else { typed }
 }
 
