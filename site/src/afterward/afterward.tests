@@ -1,7 +1,10 @@
+import json
 import test_tabs { BrowserTab, css }
-import ../helpers { LoadedCup, hop, open_for_friends, rest, triples }
+import ../helpers { LoadedCup, hop, open_for_friends, rest, triples, winning_run }
 import ../rules/cup { Cup }
 import ../rules/dice { Roll }
+import ../rules/race { Move }
+import ../saved { SavedRace }
 
 with test_tabs
 with Cup = LoadedCup { rolls: first_turn + triples([6, 3, 4, 3, 4, 6, 3, 5, 5, 3, 3, 6]) }
@@ -111,4 +114,13 @@ test "the table has the figures of each gamble" {
   expect cells.size == 12 * 9
   expect cells[7 * 9..8 * 9].join("|")
     == "8|Misty|20|14|58%|33.6%|44.5%|Hopped and fell|Not worth it"
+}
+
+test "a tab that wakes to another finished race opens that race's chart afresh" {
+  set_time_limit(120s)
+  tab = finished_race()
+  shorter = SavedRace { moves: winning_run.flat_map(roll => [Move.roll(roll), :keep(0)]) }
+  tab.click(css(".gamble:last-of-type"))
+  tab.store(:local, "race", json.encode(shorter))
+  expect tab.texts(css(".stepper > span")) == ["Gamble 5 of 6"]
 }
