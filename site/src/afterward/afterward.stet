@@ -20,7 +20,7 @@ pub view Afterward() {
   }
 
   // No fence can be run in one hop, so a finished race always has a gamble.
-  current = @shown else return
+  current = @shown else panic("the picked gamble is one of this race's")
 
   <section id="afterward" class="panel" tabindex="-1">
     <hgroup>
