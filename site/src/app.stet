@@ -39,7 +39,7 @@ view Page() {
       <Scene race={game.now} motion={game.acting}/>
       <Controls/>
     </div>
-    if game.now.winner() is not none { <Afterward/> } else { <Guide/> }
+    if game.now.winner() is not none { <Afterward key={game.races_shown}/> } else { <Guide/> }
     if @is_setting_up { <NewRace on.close={@is_setting_up = false}/> }
   </main>
 }

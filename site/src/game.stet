@@ -17,7 +17,7 @@ const thinking_time = 900ms
 const takeover_time = 4s
 
 pub var acting = Motion.still
-var races_shown = 0
+pub var races_shown = 0
 var is_following = false
 
 pub live lineup = logbook.lineup
