@@ -9,6 +9,12 @@ It's written in Stet, whose pages are experimental, and it has only been tried i
     stet test           # runs the tests, many of which need Chromium
     stet release        # writes the site to site/dist
 
+## Questions for the owner
+
+- Should one browser be able to keep several races? It keeps one, so a new race in any tab replaces the race or the chart in the others. The alternative is a list of saved races.
+- Does cheating by hand matter? Someone can write better dice into their own save. Stopping that would take a server.
+- Should two kangaroos be allowed the same name? They are, and then only the color tells who won. The alternative is for **New race** to refuse it.
+
 ## How to play
 
 - **Hop** (H) rolls three dice. Keep one (1, 2 or 3), and you move that far plus your *spring*, which is the die that you kept last time. Hop as often as you dare.
@@ -40,15 +46,16 @@ A *chance of winning* always supposes that both sides play their best from then 
 
 **A person's moves:**
 
-- A choice makes at most one move, which is the chosen one, and is legal. It makes none on the rival's turn, or while another move is being acted out. A roll takes dice from the cup once, and plays them.
+- A choice makes exactly one move, the chosen one, if it's legal, it's a person's turn and no other move is being acted out. Otherwise it makes none. A roll takes dice from the cup once, and plays them, and no other choice takes any.
 - After each move, by either side, the page asks to save the lineup and every move so far, and does so before the move is acted out.
+- Loading another tab's save gives that save's lineup and race. If there's none that can be read, the race stays as it was.
 
 **The chart's figures:**
 
 - They have each choice between hopping and resting once, in order, and nothing else. Each has the race and the calculated odds from before the dice fell, and says rightly whether the kangaroo rested, landed or fell.
 - A call is faulted just when it gave up half a point or more of its calculated chance, however the dice then fell, and is a toss-up just when the two chances were closer than that. No verdict tells of something that didn't happen. A scorecard's count of good calls agrees with the chart.
 
-The compiler also checks, for every handler and task, that a race only moves by a person's choice or the rival's task, that nothing else takes dice, that the rival's task can't start the race over, and that only the cup uses random numbers.
+The compiler also checks, for every handler and task, that a move is only entered by the controls, the keys or the rival's task, that nothing else takes dice, that only the controls and **New race** start a race, and that only the cup uses random numbers. The race also changes when a save is replayed, and no claim stops logbook.stet from replaying the wrong one.
 
 The proofs about the page suppose that its vars and tasks behave as Stet's experimental model says. Each is about a single move. No proof says what's drawn.
 
@@ -57,20 +64,22 @@ The proofs about the page suppose that its vars and tasks behave as Stet's exper
 - The chances: against a case worked by hand, a few figures from a separate solver, and a slow model that tries all 216 rolls. That model checks every pair of rests on the three fences, and every position on the Home Paddock and on short generated fences.
 - That the dice are fair, that the ditch risk is right, that luck and judgment add up to the result, and the line that shows the chance move by move.
 - That on each fence more spring means more risk on average, no rest leaves you stranded, and going first wins under 56% of races.
-- How moves fit together: that the rival moves on its own turns and no others, that every legal move is offered, that each button and key makes the right choice, who starts a rematch, and that a move in the air doesn't land in a new race.
-- That a save reaches the browser, reads back from its text, and is loaded when the page opens, with one tab or two.
+- How moves fit together: that the rival takes its turns, that every legal move has its button, that each button and key makes the right choice and a held key makes no more, where the focus goes, who starts a rematch, and that a move in the air isn't acted out in a new race.
+- That a save reaches the browser, reads back from its text, and is loaded when the page opens. Two tabs that get random keys and reloads stay on one race, lose no move and waste no roll.
 - What the page says and draws, including the chart, and fitting a phone. Two whole races of random keys and reloads are compared with a plain model, move by move and bar by bar. The sounds are only tested to play without an error.
 
 ## What's checked as it runs
 
-Indexes and the ranges of numbers are checked wherever they aren't proved, as is that the rival isn't asked to move in a finished race. A save that can't be read gives a fresh race. Nothing stops someone from writing better dice into their own save, or trying a roll again in a second tab.
+Indexes and the ranges of numbers are checked wherever they aren't proved, as is that the rival is only asked to move on its own turn, in a race that isn't over. A save that can't be read gives a fresh race when the page opens.
+
+If the browser can't save, the page says so and the race goes on, but a reload goes back to the last save. A browser has no lock on its storage, so if two tabs move within a few milliseconds, only one of the moves is kept.
 
 ## The code
 
 | In site/src | What it has |
 |-|-|
 | rules/ | The race, the odds, the rival and the review, with no vars or views |
-| logbook.stet | The race that's being run, the only two ways to change it, and saving it |
+| logbook.stet | The race that's being run, the only ways to change it, and saving and loading it |
 | game.stet | Who moves when, and the timing of the moves |
 | scene/ | The picture of the fence |
 | afterward/ | The charts |
