@@ -9,12 +9,6 @@ It's written in Stet, whose pages are experimental, and it has only been tried i
     stet test           # runs the tests, many of which need Chromium
     stet release        # writes the site to site/dist
 
-## Questions for the owner
-
-- Should one browser be able to keep several races? It keeps one, so a new race in any tab replaces the race or the chart in the others. The alternative is a list of saved races.
-- Does cheating by hand matter? Someone can write better dice into their own save. Stopping that would take a server.
-- Should two kangaroos be allowed the same name? They are, and then only the color tells who won. The alternative is for **New race** to refuse it.
-
 ## How to play
 
 - **Hop** (H) rolls three dice. Keep one (1, 2 or 3), and you move that far plus your *spring*, which is the die that you kept last time. Hop as often as you dare.
@@ -22,11 +16,35 @@ It's written in Stet, whose pages are experimental, and it has only been tried i
 - **Rest** (R) saves your place, loses your spring and ends your turn. You can rest after any hop, but not once you've rolled again.
 - The first to reach the last post, or pass it, wins. The other side goes first in a rematch.
 
-**New race** picks the opponent, the names and one of three fences. **Show the odds** puts your chance of winning on the choices as you play. A reload keeps the race. Every tab of one browser shows that same race, and it can be played from any of them.
+**New race** picks the opponent, the names and the fence. Two kangaroos may share a name. **Show the odds** puts your chance of winning on the choices as you play. A reload keeps the race. Every tab of one browser shows that same race, and it can be played from any of them.
 
 The brief doesn't say when a turn ends, so that rule is this page's own. So is having to hop once before resting, without which two players could pass for ever.
 
 A *chance of winning* always supposes that both sides play their best from then on. A gamble was worth taking if hopping had the better chance before the dice fell. A call that was within half a percentage point is a toss-up, and isn't faulted.
+
+## Your own fences
+
+These must always hold:
+
+- On any fence that can be raced, however it arrived, a kangaroo can get home from every post where it can rest.
+- A race's fence never changes once it has begun.
+- A shared link gives back exactly the fence and name that were shared.
+
+**Building.** In **New race**, **Build a fence** opens the editor on 40 bare posts, **Copy** on a copy of any listed fence, and **Edit** on one of your own.
+
+- A fence has 20 to 100 posts, and any but the start and the finish can be a ditch. Lengthening adds firm ground, and shortening drops the ditches at or past the new finish.
+- A ditch is five posts wide at most. A wider one is marked and named, and the fence can't be saved until it's mended.
+- The editor says how often going first wins, for the layout that's showing and no other. **Surprise me** lays out a random fence of the same length on which that's under 60%.
+- Cancel changes nothing, and nothing in the editor makes a move or uses the race's dice. If it's Boomer's turn, Boomer plays on behind it, as it does behind **New race**.
+
+**Keeping.** Up to twelve fences are kept, the same in every tab, and listed after the standard three, oldest first. An edited one keeps its place.
+
+- A name has 1 to 24 characters (Unicode's code points) after trimming, and differs from every other listed name, ignoring case.
+- If a fence is refused, or the browser can't save it, the editor says why and keeps the layout. If another tab has deleted or renamed the fence that you're editing, yours is saved as a new one.
+- A race, its chart and **Race again** keep the fence and name that it began with, whatever happens to the list. **New race** offers only what's listed now.
+- A saved fence that breaks these rules is left out, and a saved race on one can't be read.
+
+**Sharing.** **Share** shows a link that ends like `?fence=20,3-7,10-13,15-19&name=Creek`: the length, and then each ditch in order. It opens that fence in the editor, unsaved, until it's saved or cancelled. A layout that breaks the rules is refused, and so is one that **Share** wouldn't write that way, such as `20,3-4,5` or `20,9,3`. A link's name is only checked when the fence is saved, so it can be mended.
 
 ## What's proved
 
