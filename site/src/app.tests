@@ -128,11 +128,20 @@ test "a win ends the race, and the other side starts the rematch"
   tab = open_for_friends()
   for _ in winning_run { hop(tab) }
 
-  expect commentary(tab) == ["Rusty hopped 10 posts to post 62.", "Rusty wins!"]
+  expect commentary(tab) == ["Rusty hopped 10 posts and is home.", "Rusty wins!"]
   expect tab.texts(css(".score")) == ["60 / 60", "0 / 60"] and tab.count(css("#roll")) == 0
   expect tab.count(css(".confetti.side-red")) == 1
   tab.click("Race again")
   expect commentary(tab) == ["The first kangaroo to reach post 60 wins.", "Misty, roll to hop"]
+}
+
+test "a hop that ends right on the last post is home too"
+    with Cup = LoadedCup { rolls: triples([6, 3, 6, 3, 6, 4, 4]) } {
+  set_time_limit(120s)
+  tab = open_page()
+  for _ in 0..7 { hop(tab) }
+
+  expect commentary(tab) == ["Rusty hopped 8 posts and is home.", "Rusty wins!"]
 }
 
 test "the rival starts its rematch by itself, and a reload remembers who went first"

@@ -30,7 +30,8 @@ fn hop(step: Step, landing: Int, name: Str) -> Text {
     return "Splash! {name} hit the ditch at post {landing} and is back at {back}."
   }
 
-  "{name} hopped {posts(landing - mover.post)} to post {landing}."
+  ending = if landing >= step.before.fence.finish() { "and is home" } else { "to post {landing}" }
+  "{name} hopped {posts(landing - mover.post)} {ending}."
 }
 
 pub fn rivals_turn(race: Race, name: Str) -> Text {
