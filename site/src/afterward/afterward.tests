@@ -1,5 +1,5 @@
 import json
-import test_tabs { BrowserTab, css }
+import test_tabs { BrowserTab, css, open_tab, wait }
 import ../helpers { LoadedCup, hop, open_for_friends, rest, triples, winning_run }
 import ../rules/cup { Cup }
 import ../rules/dice { Roll }
@@ -123,4 +123,54 @@ test "a tab that wakes to another finished race opens that race's chart afresh" 
   tab.click(css(".gamble:last-of-type"))
   tab.store(:local, "race", json.encode(shorter))
   expect tab.texts(css(".stepper > span")) == ["Gamble 5 of 6"]
+}
+
+// The two take turns to gamble at post 1 and fall in, 49 times, and then Boomer runs home.
+fn race_of_55_gambles(width: Int) -> BrowserTab {
+  fall = [Move.roll([1, 1, 1]), :keep(0), :roll([1, 1, 1]), :keep(0)]
+  moves = List.filled_by(49 * 4, at => fall[at % 4])
+    + winning_run.flat_map(roll => [Move.roll(roll), :keep(0)])
+  tab = open_tab("/")
+  tab.resize(width, 720)
+  tab.store(:local, "race", json.encode(SavedRace { moves }))
+  wait(100ms)
+  tab
+}
+
+fn is_picked_bar_in_view(tab: BrowserTab) -> Bool {
+  (row, bar) = (tab.bounding_box(css(".bars")), tab.bounding_box(css(".gamble[aria-pressed=true]")))
+  row.x <= bar.x and bar.x + bar.width <= row.x + row.width
+}
+
+test "on a phone, the picked bar of a long race is in view at every step" {
+  set_time_limit(240s)
+  tab = race_of_55_gambles(360)
+  expect tab.is_visible("Gamble 54 of 55") and is_picked_bar_in_view(tab)
+  for (button, steps) in [("Later", 1), ("Earlier", 54), ("Later", 54)] {
+    for _ in 0..steps {
+      tab.click(button)
+      expect is_picked_bar_in_view(tab)
+    }
+
+    expect tab.is_disabled(button)
+  }
+
+  expect not tab.overflows_horizontally(css("html"))
+}
+
+test "the chart says on which side there's more, and doesn't scroll the page" {
+  set_time_limit(120s)
+  tab = race_of_55_gambles(1200)
+  expect tab.count(css(".more span")) == 0
+  tab.resize(360, 720)
+  wait(100ms)
+  expect tab.texts(css(".more span")) == ["← More gambles"] and is_picked_bar_in_view(tab)
+  expect tab.bounding_box(css("h1")).y >= 0.0
+
+  tab.scroll_by(css(".bars"), -50, 0)
+  wait(100ms)
+  expect tab.texts(css(".more span")) == ["← More gambles", "More gambles →"]
+  tab.scroll_by(css(".bars"), -500, 0)
+  wait(100ms)
+  expect tab.texts(css(".more span")) == ["More gambles →"]
 }

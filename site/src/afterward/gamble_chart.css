@@ -16,6 +16,15 @@
 }
 
 .bars { display: flex; overflow-x: auto; padding-inline: 0.9rem }
+.has-earlier { --left-fade: 2rem }
+.has-later { --right-fade: 2rem }
+
+.has-earlier, .has-later {
+  mask-image: linear-gradient(to right, transparent, #000 var(--left-fade, 0px), #000 calc(100% - var(--right-fade, 0px)), transparent);
+}
+
+.more { display: flex; font-weight: 600 }
+.more .later { margin-left: auto }
 
 .gamble {
   display: grid;

@@ -1,4 +1,5 @@
 // A bar for each gamble, which goes up if hopping was better and down if resting was.
+import browser
 import icons { Icon }
 import ../game
 import ../rules/chance { one_percent }
@@ -20,7 +21,7 @@ pub view GambleChart(gambles: [Gamble], picked: Int, on.pick: Int) {
       <span>"▲ Hopping was better"</span>
       <span>"▼ Resting was better"</span>
     </div>
-    <div class="bars" role="group" aria-label="Gambles, in order">
+    <Scroller picked={picked}>
       for gamble in gambles {
         <button
           class="plain gamble side-{gamble.race.turn.name}"
@@ -44,10 +45,66 @@ pub view GambleChart(gambles: [Gamble], picked: Int, on.pick: Int) {
           <Mark is_sound={gamble.verdict().is_sound}/>
         </button>
       }
-    </div>
+    </Scroller>
     <Legend/>
     <Stepper picked={picked} count={gambles.size} on.pick={on.pick(value)}/>
   </div>
+}
+
+// On a phone, the bars of a long race run off the side.
+view Scroller(picked: Int, children: view()) {
+  var bars: HTMLElement? = none
+  var has_earlier = false
+  var has_later = false
+
+  fn watch(element: HTMLElement) {
+    @bars = element
+    ResizeObserver(_ => center_picked()).observe(element)
+  }
+
+  task follow_pick {
+    restart on picked
+
+    center_picked()
+  }
+
+  // Only the bars move. `scroll_into_view` would drag the page away from the finish.
+  fn center_picked() {
+    row = @bars else return
+    bar = row.children[picked - 1]
+    row.scroll_left += middle_of(bar) - middle_of(row)
+    note_hidden_bars()
+  }
+
+  // A browser may stop a fraction of a pixel short of either end.
+  fn note_hidden_bars() {
+    row = @bars else return
+    @has_earlier = row.scroll_left > 1.0
+    @has_later = row.scroll_left < F64(row.scroll_width - row.client_width) - 1.0
+  }
+
+  <div>
+    <div
+      class="bars"
+      class.has-earlier={@has_earlier}
+      class.has-later={@has_later}
+      role="group"
+      aria-label="Gambles, in order"
+      on.mount={watch(element)}
+      on.scroll={note_hidden_bars()}
+    >
+      children()
+    </div>
+    <div class="more" aria-hidden="true">
+      if @has_earlier { <span>"← More gambles"</span> }
+      if @has_later { <span class="later">"More gambles →"</span> }
+    </div>
+  </div>
+}
+
+fn middle_of(element: Element) -> F64 {
+  box = element.get_bounding_client_rect()
+  box.left + box.width / 2.0
 }
 
 fn describe(gamble: Gamble) -> Text {
