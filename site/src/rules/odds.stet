@@ -50,7 +50,7 @@ pub fn Odds.outlook(self, standing: Standing) -> Outlook {
 
 // The mover's chance of winning if it keeps this die.
 pub fn Odds.if_keeping(self, standing: Standing, die: Die) -> Chance {
-  @rest_of_turn(standing).if_keeping(standing.mover, die, @fence)
+  @rest_of_turn(standing).if_keeping(launch_of(standing.mover), die, @fence)
 }
 
 // One side's chance of winning as the race stands, counting any dice that have been rolled.
@@ -70,45 +70,44 @@ fn Odds.for_mover(self, race: Race) -> Chance {
 }
 
 fn Odds.if_hopping(self, standing: Standing) -> Chance {
-  @rest_of_turn(standing).if_hopping(standing.mover, @fence)
+  @rest_of_turn(standing).if_hopping_from(launch_of(standing.mover), @fence)
 }
 
 fn Odds.if_turn_ends(self, post: Post, waiting_at: Post) -> Chance {
   certain - @at_rest[waiting_at][post]
 }
 
-// The mover's chances for what's left of one turn. `if_landing[post][die - 1]` is for coming down
-// on firm ground with that die as the spring.
-type Turn { if_falling: Chance, if_landing: List<[Chance; 6]> }
+// The mover's chances for what's left of one turn. `if_resting` goes by the post. A hop's chance
+// depends only on its *launch*, which is the post plus the spring, so `if_hopping` goes by that.
+type Turn { if_falling: Chance, if_resting: List<Chance>, if_hopping: List<Chance> }
+
+fn launch_of(mover: Kangaroo) -> Post { mover.post + (mover.spring else 0) }
 
 fn Odds.rest_of_turn(self, standing: Standing) -> Turn {
-  last_rest = standing.mover.last_rest
+  finish = @fence.finish()
   var turn = Turn {
-    if_falling: @if_turn_ends(last_rest, standing.waiting_at),
-    if_landing: List.filled(@fence.finish(), [Chance(0); 6]),
+    if_falling: @if_turn_ends(standing.mover.last_rest, standing.waiting_at),
+    if_resting: List.filled_by(finish, post => @if_turn_ends(post, standing.waiting_at)),
+    if_hopping: List.filled(finish, Chance(0)),
   }
 
-  for post in reverse standing.mover.post + 1..@fence.finish() {
-    if @fence.is_ditch(post) { continue }
-    if_resting = @if_turn_ends(post, standing.waiting_at)
-    for spring in dice.faces {
-      if_hopping = turn.if_hopping(Kangaroo { post, last_rest, spring }, @fence)
-      turn.if_landing[post][spring - 1] = max(if_hopping, if_resting)
-    }
+  for launch in reverse launch_of(standing.mover)..finish {
+    var by_face = [Chance(0); 6]
+    for die in dice.faces { by_face[die - 1] = turn.if_keeping(launch, die, @fence) }
+
+    turn.if_hopping[launch] = chance.best_of_three(by_face)
   }
 
   turn
 }
 
-fn Turn.if_hopping(self, mover: Kangaroo, fence: Fence) -> Chance {
-  var by_face = [Chance(0); 6]
-  for die in dice.faces { by_face[die - 1] = @if_keeping(mover, die, fence) }
-
-  chance.best_of_three(by_face)
+fn Turn.if_hopping_from(self, launch: Post, fence: Fence) -> Chance {
+  if launch >= fence.finish() { certain } else { @if_hopping[launch] }
 }
 
-fn Turn.if_keeping(self, mover: Kangaroo, die: Die, fence: Fence) -> Chance {
-  post = mover.landing(die)
+fn Turn.if_keeping(self, launch: Post, die: Die, fence: Fence) -> Chance {
+  post = launch + die
   if post >= fence.finish() { return certain }
-  if fence.is_ditch(post) { @if_falling } else { @if_landing[post][die - 1] }
+  if fence.is_ditch(post) { return @if_falling }
+  max(@if_hopping_from(post + die, fence), @if_resting[post])
 }
