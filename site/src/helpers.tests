@@ -1,6 +1,9 @@
+import json
 import test_tabs { BrowserTab, css, open_tab, wait }
 import ./rules/cup { Cup }
+import ./rules/design { Design }
 import ./rules/dice { Die, Roll }
+import ./rules/fence { Fence }
 
 // Gives these rolls in order.
 pub data LoadedCup { rolls: List<Roll> }
@@ -47,3 +50,26 @@ pub fn open_for_friends() -> BrowserTab {
 pub const winning_run = triples([6, 3, 6, 3, 6, 4, 6])
 
 pub fn triples(faces: [Die]) -> List<Roll> { faces.map(die => [die, die, die]) }
+
+// Its ditches are at posts 3–7, 10–13 and 15–19.
+pub fn creek() -> Design { Design { name: "Creek", fence: Fence("...~~~~~..~~~~.~~~~~") } }
+
+// A fence as it's saved, whether or not it keeps the rules.
+pub fn saved_fence(name: Str, sketch: Str) -> Text {
+  json.fill(`{"name":?,"fence":{"ditches":?}}`, name, sketch.bytes.map(mark => mark == '~'))
+}
+
+pub fn broken_fences() -> List<Text> {
+  [
+    saved_fence("Wide", "...~~~~~~..........."),
+    saved_fence("Wet start", "~..................."),
+    saved_fence("Empty", ""),
+    saved_fence("Short", ".".repeat(19)),
+    saved_fence("Long", ".".repeat(101)),
+    saved_fence(" ", ".".repeat(20)),
+    saved_fence("x".repeat(25), ".".repeat(20)),
+    saved_fence("dingo fence", ".".repeat(20)),
+    `{"name":"No fence"}`,
+    "null",
+  ]
+}

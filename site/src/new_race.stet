@@ -1,7 +1,7 @@
 // The dialog that sets up a race. Nothing changes until it's submitted.
 import widgets/dialog
 import ./game
-import ./rules/course { Course }
+import ./rules/course
 import ./setup { Opponent, Setup, default_name }
 
 pub view NewRace(on.close) {
@@ -34,7 +34,7 @@ pub view NewRace(on.close) {
       </fieldset>
       <fieldset>
         <legend>"Fence"</legend>
-        for choice in Course.all {
+        for choice in course.standard key choice.title() {
           <label class="option">
             <input
               type="radio"
@@ -42,7 +42,7 @@ pub view NewRace(on.close) {
               checked={@draft.course == choice}
               on.change={@draft.course = choice}
             />
-            <span>"{choice.title} " <small>"{choice.fence().finish()} posts"</small></span>
+            <span>"{choice.title()} " <small>"{choice.fence().finish()} posts"</small></span>
           </label>
         }
       </fieldset>

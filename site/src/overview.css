@@ -7,6 +7,8 @@
   line-height: 1.25;
 }
 
+.fence-name { grid-column: 1 / -1; font-size: 0.95rem; text-align: center; overflow-wrap: anywhere }
+
 .lane { display: contents }
 .lane strong { grid-column: 1; overflow: hidden; text-overflow: ellipsis; white-space: nowrap }
 .lane :is(strong, b) { color: var(--side-text) }

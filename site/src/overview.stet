@@ -6,6 +6,7 @@ import ./rules/race { Race, Side }
 
 pub view Overview(race: Race) {
   <div class="overview">
+    <h2 class="fence-name">{game.lineup.course.title()}</h2>
     <Lane race={race} side={:red}/>
     <Strip fence={race.fence}/>
     <Lane race={race} side={:blue}/>

@@ -1,5 +1,8 @@
 import test_tabs { css, wait }
-import ./helpers { LoadedCup, commentary, hop, open_for_friends, open_page, roll, triples }
+import ./helpers {
+  LoadedCup, broken_fences, creek, saved_fence, commentary, hop, open_for_friends, open_page, roll,
+  triples,
+}
 import ./rules/cup { Cup }
 
 with test_tabs
@@ -51,6 +54,43 @@ test "a damaged save, or one with illegal moves, gives a fresh race" {
   )
   tab.reload()
   expect commentary(tab) == ["The first kangaroo to reach post 60 wins.", "Rusty, roll to hop"]
+}
+
+test "a race that was saved before people had their own fences still loads" {
+  tab = open_page()
+  lineup = `{"course":"dingo","opponent":"friend","red_name":"Ada","blue_name":"","first":"red"}`
+  tab.store(:local, "race", `{"lineup":` + lineup + `,"moves":[{"roll":[1,2,6]}]}`)
+  tab.reload()
+  expect commentary(tab) == ["Ada rolled 1, 2 and 6.", "Ada, keep a die"]
+  expect tab.texts(css(".fence-name, .score")) == ["Dingo Fence", "0 / 100", "0 / 100"]
+}
+
+test "a save of a race on someone's own fence reads back from its text" (moves: List<Move>) {
+  saved = SavedRace { lineup: Setup { course: :own(creek()) }, moves }
+  expect json.try_decode<SavedRace>(json.encode(saved)) == saved
+}
+
+fn race_on(fence: Str) -> Text {
+  `{"lineup":{"course":{"own":` + fence + `}},"moves":[{"roll":[1,2,6]}]}`
+}
+
+test "a saved race on someone's own fence has that fence and its name" {
+  tab = open_page()
+  tab.store(:local, "race", race_on(saved_fence("Creek", "...~~~~~..~~~~.~~~~~")))
+  tab.reload()
+  expect tab.texts(css(".fence-name, .score")) == ["Creek", "0 / 20", "0 / 20"]
+  expect tab.texts(css(".die strong")) == ["Post 1", "Post 2", "Ditch"]
+  expect tab.count(css(".ditch")) == 3
+}
+
+test "a saved race on a fence that breaks the rules can't be read" {
+  set_time_limit(120s)
+  tab = open_page()
+  for fence in broken_fences() {
+    tab.store(:local, "race", race_on(fence))
+    tab.reload()
+    expect commentary(tab) == ["The first kangaroo to reach post 60 wins.", "Rusty, roll to hop"]
+  }
 }
 
 test "two tabs that are pressed at the same time share one roll and one hop"

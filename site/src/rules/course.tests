@@ -8,7 +8,8 @@ fn firm_posts(fence: Fence) -> List<Int> {
   List.filled_by(fence.finish(), post => post).filter(post => not fence.is_ditch(post))
 }
 
-test "more spring means more danger, on average" (course: Course) {
+test "more spring means more danger, on average" {
+  course = standard[each(0..3)]
   fence = course.fence()
   danger = List.filled_by(7, spring => {
     firm_posts(fence).sum(post => {
@@ -19,12 +20,14 @@ test "more spring means more danger, on average" (course: Course) {
   for spring in 1..=6 { expect danger[spring] > danger[spring - 1] }
 }
 
-test "no rest leaves a kangaroo stranded" (course: Course) {
+test "no rest leaves a kangaroo stranded" {
+  course = standard[each(0..3)]
   fence = course.fence()
   for post in firm_posts(fence) { expect resting_at(post).doomed_rolls(fence) < 216 }
 }
 
-test "going first is only a small advantage" (course: Course) {
+test "going first is only a small advantage" {
+  course = standard[each(0..3)]
   chance = Odds(course.fence()).of_winning(Race(course.fence(), :red), :red)
   expect 50 * one_percent < chance < 56 * one_percent
 }

@@ -1,10 +1,14 @@
 // The ground that a race is run on.
+import json { Json }
 
 // Posts are counted from the start, which is post 0.
 pub type Post = Size
 
 pub type Fence { ditches: List<Bool> }
-  claim @finish() > 0 and not @is_ditch(0)
+  // This names the field, because JSON's reader doesn't test a claim that calls Fence's methods.
+  claim @ditches.size > 0 and not @ditches[0]
+
+pub Fence is Json
 
 // A sketch has a character for each post before the finish: "~" for a ditch and "." for firm
 // ground.
