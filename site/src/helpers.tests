@@ -73,3 +73,17 @@ pub fn broken_fences() -> List<Text> {
     "null",
   ]
 }
+
+pub fn open_list(designs: List<Design>) -> BrowserTab {
+  tab = open_page()
+  tab.store(:local, "fences", json.encode(designs))
+  tab.click("New race")
+  tab
+}
+
+// What New race lists after the standard three.
+pub fn own_fences(tab: BrowserTab) -> List<Text> {
+  listed = tab.texts(css(".listed label"))
+  expect listed[..3].join(", ") == "Home Paddock 40 posts, Rabbit Fence 60 posts, Dingo Fence 100 posts"
+  listed[3..]
+}

@@ -1,14 +1,20 @@
 // The dialog that sets up a race. Nothing changes until it's submitted.
 import widgets/dialog
+import ./fences/fence_list { FenceList }
+import ./fences/kept
 import ./game
-import ./rules/course
+import ./rules/course { Course }
 import ./setup { Opponent, Setup, default_name }
 
 pub view NewRace(on.close) {
   var draft = Setup { ..game.lineup, first: :red }
+  var picked_name = game.lineup.course.title()
+
+  // The fence may have been edited or deleted since it was picked or raced.
+  live picked = kept.listed.first_where(listed => listed.title() == @picked_name) else Course.rabbit
 
   fn start() {
-    game.start(@draft)
+    game.start(Setup { ..@draft, course: @picked })
     on.close()
   }
 
@@ -32,20 +38,7 @@ pub view NewRace(on.close) {
           </label>
         }
       </fieldset>
-      <fieldset>
-        <legend>"Fence"</legend>
-        for choice in course.standard key choice.title() {
-          <label class="option">
-            <input
-              type="radio"
-              name="course"
-              checked={@draft.course == choice}
-              on.change={@draft.course = choice}
-            />
-            <span>"{choice.title()} " <small>"{choice.fence().finish()} posts"</small></span>
-          </label>
-        }
-      </fieldset>
+      <FenceList picked={@picked} on.pick={@picked_name = value}/>
       <div class="names">
         <label>
           "Your kangaroo"

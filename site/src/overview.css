@@ -18,4 +18,4 @@ svg { width: 100%; height: 0.6rem; border-radius: 3px }
 .lane svg { background: color-mix(in srgb, var(--line) 45%, transparent) }
 .lane rect { fill: var(--side); transition: width 500ms }
 .reached { opacity: 0.4 }
-.strip { grid-column: 2; background: light-dark(#d5d48a, #8d9457); fill: light-dark(#2f8791, #1d5663) }
+.ground { grid-column: 2 }

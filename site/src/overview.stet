@@ -1,14 +1,14 @@
 // The whole fence at a glance. Each lane is solid as far as the last rest, and pale for the ground
 // that's at stake.
 import ./game
-import ./rules/fence { Fence }
 import ./rules/race { Race, Side }
+import ./strip { Strip }
 
 pub view Overview(race: Race) {
   <div class="overview">
     <h2 class="fence-name">{game.lineup.course.title()}</h2>
     <Lane race={race} side={:red}/>
-    <Strip fence={race.fence}/>
+    <div class="ground"><Strip fence={race.fence}/></div>
     <Lane race={race} side={:blue}/>
   </div>
 }
@@ -30,15 +30,4 @@ view Lane(race: Race, side: Side) {
     </svg>
     <span class="score"><b>"{min(@kangaroo.post, @finish)}"</b>" / {@finish}"</span>
   </div>
-}
-
-view Strip(fence: Fence) {
-  <svg
-    class="strip"
-    viewBox="0.5 0 {fence.finish()} 1"
-    preserveAspectRatio="none"
-    aria-hidden="true"
-  >
-    for (first, size) in fence.ditch_spans() key first { <rect x={first} width={size} height="1"/> }
-  </svg>
 }

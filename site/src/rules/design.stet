@@ -17,7 +17,7 @@ pub type Length = Int where fewest_posts <= it <= most_posts
 pub data Design { name: Text, fence: Fence }
   where is_allowed(fence) and fits_as_name(name) and not is_standard_name(name)
 
-pub Design is Json
+pub Design is Json { is_saved = true }
 
 pub fn is_allowed(fence: Fence) -> Bool {
   claim result == (20 <= fence.finish() <= 100 and has_no_six_ditches_in_a_row(fence))

@@ -1,0 +1,24 @@
+// The kept fences, as the browser has them for every tab.
+import storage
+import ../rules/course { Course }
+import ../rules/shelf { Shelf }
+
+// This isn't a `storage.slot`, which would go on listing a fence that the browser couldn't save.
+const key = "fences"
+
+var own = stored()
+live other_tabs = storage.watch(key, on.outside_change: catch_up())
+
+pub live listed = course.standard + @own.designs.map(built => Course.own(built))
+
+fn stored() -> Shelf { Shelf.read(Storage.get(:local, key) else "[]") }
+
+fn catch_up() { @own = stored() }
+
+// A browser may freeze a hidden tab, which then doesn't hear what the others save.
+task catch_up_on_waking {
+  loop {
+    await Window.wait_for(["visibilitychange"])
+    catch_up()
+  }
+}

@@ -1,0 +1,47 @@
+// The fences that someone has kept, oldest first. A fence is known by its name.
+import json
+import unicode
+import ./design { Design, fits_as_name, is_allowed, is_same_name, is_standard_name }
+import ./fence { Fence }
+
+pub const most_kept = 12
+
+pub type Refusal = bad_layout | bad_name | name_taken | full
+
+pub type Shelf { pub readonly designs: List<Design> }
+  claim @designs.size <= 12
+  claim every later in 0..@designs.size {
+    every earlier in 0..later {
+      not is_same_name(@designs[earlier].name, @designs[later].name)
+    }
+  }
+
+// The fence takes the place of the one called `replacing`. If there's none, it goes last.
+pub fn Shelf.keep(edit self, typed_name: Str, fence: Fence, replacing: Text?) {
+  name = unicode.trim(typed_name)
+  place = @designs.find_where(kept => replacing == kept.name)
+  if not is_allowed(fence) { fail Refusal.bad_layout }
+  if place is none and @designs.size == most_kept { fail Refusal.full }
+  if not fits_as_name(name) { fail Refusal.bad_name }
+  if is_standard_name(name)
+      or @designs.any(kept => replacing != kept.name and is_same_name(kept.name, name)) {
+    fail Refusal.name_taken
+  }
+
+  built = Design { name, fence }
+  if place is some(at) { @designs[at] = built } else { @designs.push(built) }
+}
+
+pub fn Shelf.text(self) -> Text { json.encode(@designs) }
+
+// Each fence is read by itself, so that one that breaks the rules doesn't take the others with it.
+pub fn Shelf.read(text: Str) -> Shelf {
+  var shelf = Shelf { designs: [] }
+  entries = json.try_decode<List<json.RawJson>>(text) else return shelf
+  for entry in entries {
+    found = json.try_decode<Design>(entry.text()) else continue
+    shelf.keep(found.name, found.fence, none) catch _ { continue }
+  }
+
+  shelf
+}
