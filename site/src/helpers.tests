@@ -87,3 +87,16 @@ pub fn own_fences(tab: BrowserTab) -> List<Text> {
   expect listed[..3].join(", ") == "Home Paddock 40 posts, Rabbit Fence 60 posts, Dingo Fence 100 posts"
   listed[3..]
 }
+
+pub fn switch_posts(tab: BrowserTab, posts: [Int]) {
+  for post in posts { tab.click("Ditch at post {post}") }
+}
+
+pub fn ditches_in_editor(tab: BrowserTab) -> Text {
+  tab.texts(css(".posts [aria-pressed=true]")).join(" ")
+}
+
+pub fn save_as(tab: BrowserTab, name: Str) {
+  tab.type("Name", name)
+  tab.click("Save")
+}

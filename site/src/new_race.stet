@@ -1,5 +1,6 @@
 // The dialog that sets up a race. Nothing changes until it's submitted.
 import widgets/dialog
+import ./fences/editor { Draft, Editor }
 import ./fences/fence_list { FenceList }
 import ./fences/kept
 import ./game
@@ -9,9 +10,15 @@ import ./setup { Opponent, Setup, default_name }
 pub view NewRace(on.close) {
   var draft = Setup { ..game.lineup, first: :red }
   var picked_name = game.lineup.course.title()
+  var editing: Draft? = none
 
   // The fence may have been edited or deleted since it was picked or raced.
   live picked = kept.listed.first_where(listed => listed.title() == @picked_name) else Course.rabbit
+
+  fn pick_saved(name: Text) {
+    @picked_name = name
+    @editing = none
+  }
 
   fn start() {
     game.start(Setup { ..@draft, course: @picked })
@@ -38,7 +45,7 @@ pub view NewRace(on.close) {
           </label>
         }
       </fieldset>
-      <FenceList picked={@picked} on.pick={@picked_name = value}/>
+      <FenceList picked={@picked} on.pick={@picked_name = value} on.open={@editing = value}/>
       <div class="names">
         <label>
           "Your kangaroo"
@@ -58,4 +65,7 @@ pub view NewRace(on.close) {
       </footer>
     </form>
   </dialog.Dialog>
+  if @editing is some(opened) {
+    <Editor draft={opened} on.save={pick_saved(value)} on.cancel={@editing = none}/>
+  }
 }

@@ -1,9 +1,11 @@
-// The sentences that tell the race.
+// The sentences that tell the race, and say what's wrong with a fence.
 import ./rules/chance { Chance, certain }
+import ./rules/design
 import ./rules/dice
 import ./rules/history { Step }
 import ./rules/race { Race }
 import ./rules/review { Outcome }
+import ./rules/shelf { Refusal }
 
 pub fn posts(count: Int) -> Text { count.with_noun("post", "posts") }
 
@@ -79,4 +81,14 @@ pub table deed(outcome: Outcome) -> Str {
   :landed => "Hopped and landed"
   :fell   => "Hopped and fell"
   :rested => "Rested"
+}
+
+pub fn why_refused(refusal: Refusal) -> Text {
+  match refusal {
+    :bad_layout => "A ditch can be {posts(design.widest_ditch)} wide at most."
+    :bad_name => "Give the fence a name of 1 to {design.longest_name} characters."
+    :name_taken => "Another fence already has that name."
+    :full => "You already have {shelf.most_kept} fences, which is all that can be kept."
+    :not_stored => "This browser couldn't save that. Its storage may be full or turned off."
+  }
 }

@@ -6,3 +6,6 @@ fieldset { display: grid; grid-template-columns: minmax(0, 1fr); gap: 0.5rem }
 label { flex: 1 1 9rem; min-width: 0; cursor: pointer }
 label span { flex: 1; min-width: 0; overflow-wrap: anywhere }
 small { color: var(--muted-foreground); white-space: nowrap }
+
+.actions { display: flex; flex-wrap: wrap; margin-inline-start: auto }
+.actions button { padding-inline: 0.4rem }

@@ -1,7 +1,8 @@
 // The kept fences, as the browser has them for every tab.
 import storage
 import ../rules/course { Course }
-import ../rules/shelf { Shelf }
+import ../rules/fence { Fence }
+import ../rules/shelf { Refusal, Shelf }
 
 // This isn't a `storage.slot`, which would go on listing a fence that the browser couldn't save.
 const key = "fences"
@@ -10,6 +11,17 @@ var own = stored()
 live other_tabs = storage.watch(key, on.outside_change: catch_up())
 
 pub live listed = course.standard + @own.designs.map(built => Course.own(built))
+
+pub fn save(name: Str, fence: Fence, replacing: Text?) {
+  var changed = stored()
+  changed.keep(name, fence, replacing)
+  store(changed)
+}
+
+fn store(changed: Shelf) {
+  if not Storage.set(:local, key, changed.text()) { fail Refusal.not_stored }
+  @own = changed
+}
 
 fn stored() -> Shelf { Shelf.read(Storage.get(:local, key) else "[]") }
 

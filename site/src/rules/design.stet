@@ -37,6 +37,11 @@ spec fn has_no_six_ditches_in_a_row(fence: Fence) -> Bool {
   }
 }
 
+// Each as its first post and the number of posts that it covers.
+pub fn too_wide_ditches(fence: Fence) -> List<(Int, Int)> {
+  fence.ditch_spans().filter(((_, size)) => size > widest_ditch)
+}
+
 pub fn fits_as_name(name: Str) -> Bool { 1 <= unicode.trim(name).char_count() <= longest_name }
 
 pub fn is_standard_name(name: Str) -> Bool {

@@ -27,6 +27,23 @@ pub fn Fence.finish(self) -> Post { @ditches.size }
 
 pub fn Fence.is_ditch(self, post: Post) -> Bool { post < @ditches.size and @ditches[post] }
 
+pub fn Fence.switch(edit self, post: Post) {
+  require 0 < post < @finish()
+  claim @finish() == old @finish()
+  claim every other: Post { (@is_ditch(other) != (old self).is_ditch(other)) == (other == post) }
+
+  @ditches[post] = not @ditches[post]
+}
+
+// New ground is firm, and the ditches at or past the new finish are dropped.
+pub fn Fence.with_finish(self, finish: Post) -> Fence {
+  require finish > 0
+  claim result.finish() == finish
+  claim every post: Post { result.is_ditch(post) == (post < finish and @is_ditch(post)) }
+
+  Fence { ditches: List.filled_by(finish, post => @is_ditch(post)) }
+}
+
 // Each unbroken stretch of ditch, as its first post and the number of posts that it covers.
 pub fn Fence.ditch_spans(self) -> List<(Int, Int)> {
   // The spans leave out no ditch, and cover no firm ground.

@@ -6,7 +6,7 @@ import ./fence { Fence }
 
 pub const most_kept = 12
 
-pub type Refusal = bad_layout | bad_name | name_taken | full
+pub type Refusal = bad_layout | bad_name | name_taken | full | not_stored
 
 pub type Shelf { pub readonly designs: List<Design> }
   claim @designs.size <= 12

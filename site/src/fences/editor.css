@@ -1,0 +1,9 @@
+.editor { width: min(36rem, 100vw - 1rem); max-width: none; padding: clamp(0.75rem, 3vw, 1.5rem); padding-bottom: 0; scroll-padding-bottom: 12rem }
+
+form { display: flex; flex-direction: column; gap: 0.75rem }
+
+.fields { display: grid; grid-template-columns: minmax(0, 1fr) 5rem; gap: 0.5rem }
+
+/* This stays in sight while a long fence's posts scroll by. */
+.summary { position: sticky; bottom: 0; display: grid; gap: 0.5rem; padding-block: 0.6rem 0.9rem; background: var(--popover) }
+.verdict { min-height: 1lh; font-weight: 600 }

@@ -1,0 +1,112 @@
+// The dialog in which a fence is laid out. Nothing is kept until it's saved.
+import unicode
+import ../rules/design { Length }
+import ../rules/fence { Fence, Post }
+import ../rules/shelf { Refusal }
+import ../strip { Strip }
+import ../words
+import ./kept
+import ./post_grid { PostGrid }
+
+// What the editor opens on. `replacing` names the kept fence that's being edited, if any.
+pub data Draft { name: Text = "", fence: Fence = Fence(".".repeat(40)), replacing: Text? = none }
+
+// `on.save` is given the name that the fence was kept under.
+pub view Editor(draft: Draft, on.save: Text, on.cancel) {
+  var name = draft.name
+  var fence = draft.fence
+  var typed_length = "{draft.fence.finish()}"
+  var refusal: Refusal? = none
+
+  // The fence as it was, if the last thing to change it was a digit of its length.
+  var before_last_digit: Fence? = none
+
+  live length = read_length(@typed_length)
+  live is_allowed = @length is not none and design.is_allowed(@fence)
+
+  fn type_length(typed: Text) {
+    // Someone who mistypes 250 didn't mean to cut the fence to 25 on the way.
+    if @before_last_digit.take() is some(uncut) and typed.starts_with(@typed_length) {
+      @fence = uncut
+    }
+
+    @typed_length = typed
+    finish = @length else return
+    @before_last_digit = @fence
+    @fence = @fence.with_finish(finish)
+  }
+
+  fn switch(post: Post) {
+    @before_last_digit = none
+    @fence.switch(post)
+  }
+
+  fn save() {
+    kept.save(@name, @fence, draft.replacing) catch why {
+      @refusal = why
+      return
+    }
+
+    on.save(unicode.trim(@name))
+  }
+
+  // A `dialog.Dialog` would throw the layout away at a stray tap beside it.
+  <dialog class="editor" aria-label="Fence editor" on.cancel={on.cancel()}>
+    <form on.submit={save()}>
+      <h2>
+        if draft.replacing is none { "New fence" } else { "Edit fence" }
+      </h2>
+      <div class="fields">
+        <label>
+          "Name" <input autocomplete="off" value={edit @name} on.input={@refusal = none}/>
+        </label>
+        <label>
+          "Posts"
+          <input
+            inputmode="numeric"
+            autocomplete="off"
+            aria-invalid={@length is none}
+            value={@typed_length}
+            on.input={type_length(value)}
+          />
+        </label>
+      </div>
+      <p class="muted">"Press a post to switch it between firm ground and ditch."</p>
+      <PostGrid fence={@fence} on.switch={switch(value)}/>
+      <div class="summary">
+        <Strip fence={@fence}/>
+        <div class="verdict" role="status">
+          if @length is none {
+            <p class="danger">
+              "A fence has a whole number of posts, from {design.fewest_posts} to {design.most_posts}."
+            </p>
+          }
+          <WideDitches fence={@fence}/>
+        </div>
+        if @refusal is some(why) {
+          <p class="danger" role="alert">{words.why_refused(why)}</p>
+        }
+        <div class="row">
+          <button type="button" class="end" on.click={on.cancel()}>"Cancel"</button>
+          <button class="primary" disabled={not @is_allowed}>"Save"</button>
+        </div>
+      </div>
+    </form>
+  </dialog>
+}
+
+fn read_length(typed: Str) -> Length? { Length.of(try typed.trim().to_int()) }
+
+view WideDitches(fence: Fence) {
+  spans = design.too_wide_ditches(fence).map(((first, size)) => "{first}–{first + size - 1}")
+
+  if spans.is_empty() { return }
+  <p class="danger">
+    if spans.size == 1 {
+      "The ditch at posts {spans[0]} is too wide. "
+    } else {
+      "The ditches at posts {spans.join(", ")} are too wide. "
+    }
+    {words.why_refused(:bad_layout)}
+  </p>
+}

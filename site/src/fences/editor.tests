@@ -1,0 +1,165 @@
+import test_tabs { BrowserTab, css, open_blank_tab, role }
+import ../helpers {
+  creek, ditches_in_editor, open_list, open_page, own_fences, save_as, switch_posts,
+}
+import ../rules/design { Design }
+
+with test_tabs
+
+const creek_ditches = "3 4 5 6 7 10 11 12 13 15 16 17 18 19"
+
+fn edit_creek() -> BrowserTab {
+  tab = open_list([creek()])
+  tab.click("Edit Creek")
+  tab
+}
+
+fn verdict(tab: BrowserTab) -> Text { tab.texts(css(".verdict p")).join(" ") }
+
+fn refusals(tab: BrowserTab) -> List<Text> { tab.texts(css(".editor [role=alert]")) }
+
+test "a fence that's built is listed fourth, in a second tab and after a reload too" {
+  set_time_limit(120s)
+  (tab, second) = (open_list([]), open_list([]))
+  tab.click("Build a fence")
+  expect tab.value("Posts") == "40" and ditches_in_editor(tab) == ""
+  expect tab.texts(css(".posts button")) == List.filled_by(39, at => "{at + 1}")
+  tab.type("Posts", "20")
+  switch_posts(tab, [3, 4, 5, 6, 7, 10, 11, 12, 13, 15, 16, 17, 18, 19])
+  save_as(tab, " Creek ")
+  expect tab.is_checked("Creek 20 posts") and own_fences(second) == ["Creek 20 posts"]
+
+  tab.reload()
+  tab.click("New race")
+  expect own_fences(tab) == ["Creek 20 posts"]
+  tab.click("Copy Creek")
+  expect ditches_in_editor(tab) == creek_ditches
+  for taken in [" creek ", "RABBIT FENCE"] {
+    save_as(tab, taken)
+    expect refusals(tab) == ["Another fence already has that name."]
+  }
+
+  save_as(tab, "x".repeat(25))
+  expect refusals(tab) == ["Give the fence a name of 1 to 24 characters."]
+}
+
+test "a ditch that's too wide is marked and named, and can't be saved until it's mended" {
+  set_time_limit(120s)
+  tab = edit_creek()
+  switch_posts(tab, [14])
+  expect verdict(tab)
+    == "The ditch at posts 10–19 is too wide. A ditch can be 5 posts wide at most."
+  expect tab.texts(css(".too-wide")).join(" ") == "10 11 12 13 14 15 16 17 18 19"
+  tab.press_in("Name", "enter")
+  expect tab.is_disabled("Save")
+  switch_posts(tab, [2])
+  expect verdict(tab).starts_with("The ditches at posts 2–7, 10–19 are too wide.")
+  switch_posts(tab, [2, 14])
+  expect tab.is_enabled("Save") and tab.count(css(".too-wide")) == 0
+}
+
+test "shortening drops the ditches at or past the finish, and lengthening adds firm ground" {
+  set_time_limit(120s)
+  tab = open_list([])
+  tab.click("Copy Home Paddock")
+  for length in ["28", "45"] {
+    tab.type("Posts", length)
+    expect ditches_in_editor(tab) == "3 6 8 9 10 12 13 14 15 17 18 20 23 26 27"
+  }
+
+  expect tab.count(css(".posts button")) == 44
+}
+
+test "a length that isn't allowed can't be saved, and typing it loses no ditch" {
+  set_time_limit(120s)
+  tab = open_list([])
+  tab.click("Copy Home Paddock")
+  ditches = ditches_in_editor(tab)
+  for typed in ["", "19", "101", "250", "20.5", "-30"] {
+    tab.type("Posts", typed)  // This goes a key at a time.
+    expect verdict(tab) == "A fence has a whole number of posts, from 20 to 100."
+    expect tab.is_disabled("Save") and ditches_in_editor(tab) == ditches
+  }
+}
+
+test "Cancel and Escape change nothing, and no key in the editor makes a move" {
+  set_time_limit(120s)
+  tab = edit_creek()
+  stored = tab.stored(:local, "fences")
+  tab.type("Name", "River")
+  switch_posts(tab, [1])
+  tab.press("h")
+  if each(true, false) { tab.click("Cancel") } else { tab.press("escape") }
+  expect own_fences(tab) == ["Creek 20 posts"] and tab.is_checked("Rabbit Fence 60 posts")
+  expect tab.stored(:local, "fences") == stored and tab.stored(:local, "race") is none
+}
+
+test "a thirteenth is refused and stays in the editor, and one of the twelve keeps its place" {
+  set_time_limit(120s)
+  tab = open_list(List.filled_by(12, at => Design { ..creek(), name: "Creek {at}" }))
+  tab.click("Copy Creek 0")
+  switch_posts(tab, [1])
+  save_as(tab, "One more")
+  expect refusals(tab) == ["You already have 12 fences, which is all that can be kept."]
+  expect ditches_in_editor(tab) == "1 {creek_ditches}"
+
+  tab.click("Cancel")
+  tab.click("Edit Creek 4")
+  tab.type("Posts", "22")
+  tab.click("Save")
+  expect own_fences(tab)
+    == List.filled_by(12, at => "Creek {at} {if at == 4 { 22 } else { 20 }} posts")
+}
+
+test "a fence that the browser can't save stays in the editor, and isn't listed" {
+  set_time_limit(120s)
+  tab = edit_creek()
+  tab.set_storage_full(true)
+  save_as(tab, "A longer name")
+  expect refusals(tab)
+    == ["This browser couldn't save that. Its storage may be full or turned off."]
+  expect ditches_in_editor(tab) == creek_ditches
+  tab.click("Cancel")
+  expect own_fences(tab) == ["Creek 20 posts"]
+}
+
+test "two tabs that rename one fence at the same time both keep their work" {
+  set_time_limit(120s)
+  (first, second) = (edit_creek(), edit_creek())
+  save_as(first, "River")
+  save_as(second, "Brook")
+  for tab in [first, second] {
+    expect own_fences(tab) == ["River 20 posts", "Brook 20 posts"]
+  }
+}
+
+test "the posts can be switched from the keyboard" {
+  set_time_limit(120s)
+  tab = open_list([])
+  tab.click("Build a fence")
+  tab.focus("Posts")
+  for key in ["tab", "space", "right", "tab", "enter", "end", "space", "left", "space"] {
+    tab.press(key)
+  }
+
+  expect ditches_in_editor(tab) == "1 3 38 39"
+}
+
+test "the longest fence can be built by touch on a phone 320 pixels wide" {
+  set_time_limit(120s)
+  tab = open_blank_tab()
+  tab.add_touch_screen()
+  tab.resize(320, 568)
+  tab.visit("/")
+  for target in ["New race", "Build a fence"] { tab.tap(target) }
+  tab.type("Posts", "100")
+  for post in [1, 50, 99] { tab.tap("Ditch at post {post}") }
+
+  expect ditches_in_editor(tab) == "1 50 99" and not tab.overflows_horizontally(css(".editor"))
+  expect tab.bounding_boxes(css(".posts button")).all(box => {
+    box.x >= 0.0 and box.x + box.width <= 320.0 and min(box.width, box.height) >= 38.0
+  })
+
+  save_as(tab, "W".repeat(24))
+  expect own_fences(tab).size == 1 and not tab.overflows_horizontally(css(".new-race"))
+}
