@@ -1,3 +1,4 @@
+import widgets/dialog
 import ./afterward/afterward { Afterward }
 import ./controls { Controls }
 import ./game
@@ -41,5 +42,6 @@ view Page() {
     </div>
     if game.now.winner() is not none { <Afterward key={game.races_shown}/> } else { <Guide/> }
     if @is_setting_up { <NewRace on.close={@is_setting_up = false}/> }
+    <dialog.ConfirmDialog/>
   </main>
 }

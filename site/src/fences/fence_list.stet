@@ -1,12 +1,27 @@
 // The fences that New race offers.
 import icons { Icon }
+import widgets/dialog
 import ../rules/course { Course }
+import ../rules/shelf { Refusal }
 import ../strip { Strip }
+import ../words
 import ./editor { Draft }
 import ./kept
 
 pub view FenceList(picked: Course, on.pick: Text, on.open: Draft) {
-  <fieldset>
+  var refusal: Refusal? = none
+
+  action ask_to_delete(name: Text) {
+    skip if running
+
+    @refusal = none
+    if await dialog.confirm("Delete {name}?", accept: "Delete", is_destructive: true) {
+      kept.delete(name) catch why { @refusal = why }
+    }
+  }
+
+  // This takes the focus when a deleted fence's buttons go.
+  <fieldset tabindex="-1">
     <legend>"Fence"</legend>
     for listed in kept.listed key listed.title() {
       <div class="listed">
@@ -22,20 +37,31 @@ pub view FenceList(picked: Course, on.pick: Text, on.open: Draft) {
             <Strip fence={listed.fence()}/>
           </span>
         </label>
-        <Actions listed={listed} on.open={on.open(value)}/>
+        <Actions
+          listed={listed}
+          on.open={on.open(value)}
+          on.delete={ask_to_delete(listed.title())}
+        />
       </div>
     }
-    <button type="button" on.click={on.open(Draft {})}><Icon name={icons.plus}/>"Build a fence"</button>
+    if @refusal is some(why) {
+      <p class="danger" role="alert">{words.why_refused(why)}</p>
+    }
+    <button type="button" on.click={on.open(Draft {})}>
+      <Icon name={icons.plus}/>"Build a fence"
+    </button>
   </fieldset>
 }
 
-view Actions(listed: Course, on.open: Draft) {
+view Actions(listed: Course, on.open: Draft, on.delete) {
   name = listed.title()
   fence = listed.fence()
+
   <div class="actions">
     <Action verb="Copy" name={name} on.press={on.open(Draft { fence })}/>
     if listed is :own(_) {
       <Action verb="Edit" name={name} on.press={on.open(Draft { name, fence, replacing: name })}/>
+      <Action verb="Delete" name={name} on.press={on.delete()}/>
     }
   </div>
 }

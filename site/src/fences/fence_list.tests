@@ -1,6 +1,11 @@
 import json
-import test_tabs { css }
-import ../helpers { creek, open_list, own_fences, saved_fence }
+import test_tabs { BrowserTab, css, wait }
+import ../helpers {
+  LoadedCup, commentary, creek, hop, open_list, open_page, own_fences, rest, saved_fence,
+  switch_posts, triples,
+}
+import ../rules/cup { Cup }
+import ../rules/dice { Roll }
 
 with test_tabs
 
@@ -31,4 +36,64 @@ test "a tab that slept while another kept a fence lists it when it wakes" {
   tab.store(:local, "fences", "[{json.encode(creek())}]", is_heard: false)
   tab.show()
   expect own_fences(tab) == ["Creek 20 posts"]
+}
+
+test "one's own fence is deleted after confirming, and a standard one can only be copied" {
+  set_time_limit(120s)
+  tab = open_list([creek()])
+  expect tab.texts(css(".listed:nth-of-type(-n+3) button")) == ["Copy", "Copy", "Copy"]
+  tab.click("Delete Creek")
+  tab.click("Cancel")
+  expect own_fences(tab) == ["Creek 20 posts"]
+  tab.click("Delete Creek")
+  tab.click("Delete")
+  expect own_fences(tab).is_empty()
+
+  // The focus is still in the dialog, though its button has gone.
+  tab.press("h")
+  expect tab.stored(:local, "race") is none
+}
+
+const creek_rolls: List<Roll> = [[2, 2, 2], [2, 2, 2], [4, 5, 1], [6, 6, 6], [6, 6, 6]]
+
+fn edit_and_delete_creek(tab: BrowserTab) {
+  for target in ["New race", "Edit Creek", "Ditch at post 1", "Save", "Delete Creek", "Delete"] {
+    tab.click(target)
+  }
+}
+
+test "a race on Creek goes the same way, whether or not another tab edits and deletes Creek"
+    with Cup = LoadedCup { rolls: creek_rolls } {
+  set_time_limit(240s)
+  is_deleted = each(false, true)
+  tab = open_list([creek()])
+  for target in ["Creek 20 posts", "Start", "Show the odds"] { tab.click(target) }
+  hop(tab)
+  expect tab.texts(css(".choices small:last-child")) == ["wins 62.9%", "wins 45.8%"]
+  rest(tab)
+  if is_deleted {
+    edit_and_delete_creek(open_page())
+    tab.reload()
+  }
+
+  wait(30s)
+  expect commentary(tab)[0] == "Boomer rested at post 8."
+  for _ in 0..2 { hop(tab) }
+  expect commentary(tab) == ["Rusty hopped 12 posts and is home.", "Rusty wins!"]
+  expect tab.count(css(".gamble")) == 4 and tab.texts(css(".fence-name")) == ["Creek"]
+  expect List.filled_by(4, at => tab.name_of(css(".gamble:nth-of-type({at + 1})"))) == [
+    "1. Rusty at post 2: Too careful",
+    "2. Boomer at post 2: Worth it",
+    "3. Boomer at post 8: Wise rest",
+    "4. Rusty at post 8: Worth it",
+  ]
+  tab.click("3. Boomer at post 8: Wise rest")
+  expect tab.texts(css(".moment b")) == ["wins 63.9%", "wins 71.4%"]
+
+  tab.click("Race again")
+  expect commentary(tab)[1] == "Boomer's turn…" and tab.texts(css(".fence-name")) == ["Creek"]
+  expect tab.name_of(css(".scene"))
+    == "The fence at post 0. Ditches just ahead: 3, 4, 5, 6, 7, 10, 11, 12."
+  tab.click("New race")
+  expect own_fences(tab).is_empty() == is_deleted
 }

@@ -18,6 +18,12 @@ pub fn save(name: Str, fence: Fence, replacing: Text?) {
   store(changed)
 }
 
+pub fn delete(name: Str) {
+  var changed = stored()
+  changed.remove(name)
+  store(changed)
+}
+
 fn store(changed: Shelf) {
   if not Storage.set(:local, key, changed.text()) { fail Refusal.not_stored }
   @own = changed

@@ -32,6 +32,8 @@ pub fn Shelf.keep(edit self, typed_name: Str, fence: Fence, replacing: Text?) {
   if place is some(at) { @designs[at] = built } else { @designs.push(built) }
 }
 
+pub fn Shelf.remove(edit self, name: Str) { @designs.retain(kept => kept.name != name) }
+
 pub fn Shelf.text(self) -> Text { json.encode(@designs) }
 
 // Each fence is read by itself, so that one that breaks the rules doesn't take the others with it.
