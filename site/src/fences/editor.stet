@@ -5,6 +5,7 @@ import ../rules/fence { Fence, Post }
 import ../rules/shelf { Refusal }
 import ../strip { Strip }
 import ../words
+import ./first_chance { FirstChance }
 import ./kept
 import ./post_grid { PostGrid }
 
@@ -82,6 +83,7 @@ pub view Editor(draft: Draft, on.save: Text, on.cancel) {
             </p>
           }
           <WideDitches fence={@fence}/>
+          if @is_allowed { <FirstChance fence={@fence}/> }
         </div>
         if @refusal is some(why) {
           <p class="danger" role="alert">{words.why_refused(why)}</p>

@@ -1,4 +1,4 @@
-import test_tabs { BrowserTab, css, open_blank_tab, role }
+import test_tabs { BrowserTab, css, open_blank_tab, wait }
 import ../helpers {
   creek, ditches_in_editor, open_list, open_page, own_fences, save_as, switch_posts,
 }
@@ -47,6 +47,7 @@ test "a ditch that's too wide is marked and named, and can't be saved until it's
   set_time_limit(120s)
   tab = edit_creek()
   switch_posts(tab, [14])
+  wait(100ms)
   expect verdict(tab)
     == "The ditch at posts 10–19 is too wide. A ditch can be 5 posts wide at most."
   expect tab.texts(css(".too-wide")).join(" ") == "10 11 12 13 14 15 16 17 18 19"
@@ -55,13 +56,44 @@ test "a ditch that's too wide is marked and named, and can't be saved until it's
   switch_posts(tab, [2])
   expect verdict(tab).starts_with("The ditches at posts 2–7, 10–19 are too wide.")
   switch_posts(tab, [2, 14])
+  wait(100ms)
+  expect verdict(tab) == "Going first wins 55.6%"
   expect tab.is_enabled("Save") and tab.count(css(".too-wide")) == 0
+}
+
+test "the chance is never an earlier layout's, and editing goes on while it's worked out" {
+  set_time_limit(120s)
+  tab = edit_creek()
+
+  // Creek's figure has either been shown, or is still on its way.
+  if each(true, false) {
+    wait(100ms)
+    expect verdict(tab) == "Going first wins 55.6%"
+  }
+
+  switch_posts(tab, [5])
+  expect verdict(tab) == "Working out the chances…"
+  always(() => not verdict(tab).contains("55.6%"), () => wait(100ms))
+  expect verdict(tab).starts_with("Going first wins")
+}
+
+test "on a bare fence going first always wins, and it can be saved" {
+  set_time_limit(120s)
+  tab = open_list([])
+  tab.click("Build a fence")
+  tab.type("Posts", "20")
+  wait(100ms)
+  expect verdict(tab) == "Going first wins 100.0%"
+  save_as(tab, "Bare")
+  expect own_fences(tab) == ["Bare 20 posts"]
 }
 
 test "shortening drops the ditches at or past the finish, and lengthening adds firm ground" {
   set_time_limit(120s)
   tab = open_list([])
   tab.click("Copy Home Paddock")
+  wait(100ms)
+  expect verdict(tab) == "Going first wins 55.2%"
   for length in ["28", "45"] {
     tab.type("Posts", length)
     expect ditches_in_editor(tab) == "3 6 8 9 10 12 13 14 15 17 18 20 23 26 27"

@@ -59,6 +59,8 @@ pub fn Odds.of_winning(self, race: Race, side: Side) -> Chance {
   if side == race.turn { for_mover } else { certain - for_mover }
 }
 
+pub fn of_going_first(fence: Fence) -> Chance { Odds(fence).of_winning(Race(fence, :red), :red) }
+
 fn Odds.for_mover(self, race: Race) -> Chance {
   if race.winner() is not none { return certain }
   if race.roll is some(roll) {
