@@ -1,8 +1,11 @@
 // The dialog in which a fence is laid out. Nothing is kept until it's saved.
+import icons { Icon }
 import unicode
+import worker
 import ../rules/design { Length }
 import ../rules/fence { Fence, Post }
 import ../rules/shelf { Refusal }
+import ../rules/surprise
 import ../strip { Strip }
 import ../words
 import ./first_chance { FirstChance }
@@ -26,6 +29,8 @@ pub view Editor(draft: Draft, on.save: Text, on.cancel) {
   live is_allowed = @length is not none and design.is_allowed(@fence)
 
   fn type_length(typed: Text) {
+    lay_out_surprise.stop()
+
     // Someone who mistypes 250 didn't mean to cut the fence to 25 on the way.
     if @before_last_digit.take() is some(uncut) and typed.starts_with(@typed_length) {
       @fence = uncut
@@ -38,8 +43,22 @@ pub view Editor(draft: Draft, on.save: Text, on.cancel) {
   }
 
   fn switch(post: Post) {
+    lay_out_surprise.stop()
     @before_last_digit = none
     @fence.switch(post)
+  }
+
+  // An edit stops this, so that a late surprise can't undo it.
+  action lay_out_surprise() {
+    restart if running
+
+    finish = @length else return
+    seed = Random.below(1_000_000_000)
+
+    // If no worker can be loaded, the page does the work itself.
+    @fence =
+      await worker.run(() => surprise.lay_out(finish, seed)) else surprise.lay_out(finish, seed)
+    @before_last_digit = none
   }
 
   fn save() {
@@ -71,6 +90,14 @@ pub view Editor(draft: Draft, on.save: Text, on.cancel) {
             on.input={type_length(value)}
           />
         </label>
+        <button
+          type="button"
+          disabled={@length is none}
+          aria-busy={lay_out_surprise.running}
+          on.click={lay_out_surprise()}
+        >
+          <Icon name={icons.shuffle}/>"Surprise me"
+        </button>
       </div>
       <p class="muted">"Press a post to switch it between firm ground and ditch."</p>
       <PostGrid fence={@fence} on.switch={switch(value)}/>

@@ -2,6 +2,7 @@ import test_tabs { BrowserTab, css, open_blank_tab, wait }
 import ../helpers {
   creek, ditches_in_editor, open_list, open_page, own_fences, save_as, switch_posts,
 }
+import ../rules/cup { Cup, FairCup }
 import ../rules/design { Design }
 
 with test_tabs
@@ -114,6 +115,33 @@ test "a length that isn't allowed can't be saved, and typing it loses no ditch" 
   }
 }
 
+test "each surprise is a new fence of the present length, and takes none of the race's dice"
+    with Cup = FairCup {} {
+  set_time_limit(120s)
+  tab = edit_creek()
+  tab.type("Posts", "23")
+  var seen = Set.of([Text(creek_ditches)])
+  for _ in 0..3 {
+    tab.click("Surprise me")
+    wait(100ms)
+    expect seen.add(ditches_in_editor(tab)) and tab.count(css(".posts button")) == 22
+    expect verdict(tab).starts_with("Going first wins 5") and tab.is_enabled("Save")
+  }
+
+  expect Cup.roll.calls.size == 0 and tab.stored(:local, "race") is none
+}
+
+test "a surprise that's still on its way doesn't undo a later edit" {
+  set_time_limit(120s)
+  tab = edit_creek()
+  tab.click("Surprise me")
+  if each(true, false) { switch_posts(tab, [1]) } else { tab.type("Posts", "30") }
+  edited = (ditches_in_editor(tab), tab.count(css(".posts button")))
+  wait(100ms)
+  expect (ditches_in_editor(tab), tab.count(css(".posts button"))) == edited
+  expect edited.0.ends_with(creek_ditches)
+}
+
 test "Cancel and Escape change nothing, and no key in the editor makes a move" {
   set_time_limit(120s)
   tab = edit_creek()
@@ -169,7 +197,7 @@ test "the posts can be switched from the keyboard" {
   set_time_limit(120s)
   tab = open_list([])
   tab.click("Build a fence")
-  tab.focus("Posts")
+  tab.focus("Surprise me")
   for key in ["tab", "space", "right", "tab", "enter", "end", "space", "left", "space"] {
     tab.press(key)
   }
