@@ -1,6 +1,7 @@
 import widgets/dialog
 import ./afterward/afterward { Afterward }
 import ./controls { Controls }
+import ./fences/sharing { OpenedLink }
 import ./game
 import ./guide { Guide }
 import ./keys
@@ -31,17 +32,19 @@ claim never uses game.choose except [Controls, keys.press]
 claim never uses game.start except [Controls, NewRace]
 
 view Page() {
-  var is_setting_up = false
+  // While New race is open, this names the fence that it opened on.
+  var setting_up: Text? = none
 
   <main on.keydown={keys.press(event)}>
-    <Masthead on.new_race={@is_setting_up = true}/>
+    <Masthead on.new_race={@setting_up = game.lineup.course.title()}/>
+    <OpenedLink on.save={@setting_up = value}/>
     <div class="board">
       <Overview race={game.now}/>
       <Scene race={game.now} motion={game.acting}/>
       <Controls/>
     </div>
     if game.now.winner() is not none { <Afterward key={game.races_shown}/> } else { <Guide/> }
-    if @is_setting_up { <NewRace on.close={@is_setting_up = false}/> }
+    if @setting_up is some(name) { <NewRace fence_name={name} on.close={@setting_up = none}/> }
     <dialog.ConfirmDialog/>
   </main>
 }

@@ -3,14 +3,17 @@ import widgets/dialog
 import ./fences/editor { Draft, Editor }
 import ./fences/fence_list { FenceList }
 import ./fences/kept
+import ./fences/sharing { Share }
 import ./game
 import ./rules/course { Course }
+import ./rules/design { Design }
 import ./setup { Opponent, Setup, default_name }
 
-pub view NewRace(on.close) {
+pub view NewRace(fence_name: Text, on.close) {
   var draft = Setup { ..game.lineup, first: :red }
-  var picked_name = game.lineup.course.title()
+  var picked_name = fence_name
   var editing: Draft? = none
+  var sharing: Design? = none
 
   // The fence may have been edited or deleted since it was picked or raced.
   live picked = kept.listed.first_where(listed => listed.title() == @picked_name) else Course.rabbit
@@ -45,7 +48,7 @@ pub view NewRace(on.close) {
           </label>
         }
       </fieldset>
-      <FenceList picked={@picked} on.pick={@picked_name = value} on.open={@editing = value}/>
+      <FenceList picked={@picked} on.pick={@picked_name = value} on.open={@editing = value} on.share={@sharing = value}/>
       <div class="names">
         <label>
           "Your kangaroo"
@@ -65,6 +68,7 @@ pub view NewRace(on.close) {
       </footer>
     </form>
   </dialog.Dialog>
+  if @sharing is some(shared) { <Share shared={shared} on.close={@sharing = none}/> }
   if @editing is some(opened) {
     <Editor draft={opened} on.save={pick_saved(value)} on.cancel={@editing = none}/>
   }

@@ -2,13 +2,14 @@
 import icons { Icon }
 import widgets/dialog
 import ../rules/course { Course }
+import ../rules/design { Design }
 import ../rules/shelf { Refusal }
 import ../strip { Strip }
 import ../words
 import ./editor { Draft }
 import ./kept
 
-pub view FenceList(picked: Course, on.pick: Text, on.open: Draft) {
+pub view FenceList(picked: Course, on.pick: Text, on.open: Draft, on.share: Design) {
   var refusal: Refusal? = none
 
   action ask_to_delete(name: Text) {
@@ -39,7 +40,7 @@ pub view FenceList(picked: Course, on.pick: Text, on.open: Draft) {
         </label>
         <Actions
           listed={listed}
-          on.open={on.open(value)}
+          on.open={on.open(value)} on.share={on.share(value)}
           on.delete={ask_to_delete(listed.title())}
         />
       </div>
@@ -53,14 +54,15 @@ pub view FenceList(picked: Course, on.pick: Text, on.open: Draft) {
   </fieldset>
 }
 
-view Actions(listed: Course, on.open: Draft, on.delete) {
+view Actions(listed: Course, on.open: Draft, on.share: Design, on.delete) {
   name = listed.title()
   fence = listed.fence()
 
   <div class="actions">
     <Action verb="Copy" name={name} on.press={on.open(Draft { fence })}/>
-    if listed is :own(_) {
+    if listed is :own(built) {
       <Action verb="Edit" name={name} on.press={on.open(Draft { name, fence, replacing: name })}/>
+      <Action verb="Share" name={name} on.press={on.share(built)}/>
       <Action verb="Delete" name={name} on.press={on.delete()}/>
     }
   </div>

@@ -22,6 +22,15 @@ pub fn Fence.new(sketch: Str) -> Fence {
   Fence { ditches: sketch.bytes.map(mark => mark == '~') }
 }
 
+// Each span is a ditch's first post and its last. The start is firm, whatever they say.
+pub fn Fence.with_ditches(finish: Post, spans: [(Int, Int)]) -> Fence {
+  require finish > 0
+
+  Fence {
+    ditches: List.filled_by(finish, post => post > 0 and spans.any(span => span.0 <= post <= span.1)),
+  }
+}
+
 // The first kangaroo to reach this post, or to pass it, wins.
 pub fn Fence.finish(self) -> Post { @ditches.size }
 

@@ -1,0 +1,2 @@
+h2 { overflow-wrap: anywhere }
+textarea { word-break: break-all }
