@@ -1,4 +1,12 @@
-.editor { width: min(36rem, 100vw - 1rem); max-width: none; padding: clamp(0.75rem, 3vw, 1.5rem); padding-bottom: 0; scroll-padding-bottom: 12rem }
+/* If this were centered, a longer message would shift the posts under the pointer. */
+.editor {
+  width: min(36rem, 100vw - 1rem);
+  max-width: none;
+  margin-top: 1rem;
+  padding: clamp(0.75rem, 3vw, 1.5rem);
+  padding-bottom: 0;
+  scroll-padding-bottom: 12rem;
+}
 
 form { display: flex; flex-direction: column; gap: 0.75rem }
 

@@ -223,3 +223,25 @@ test "the longest fence can be built by touch on a phone 320 pixels wide" {
   save_as(tab, "W".repeat(24))
   expect own_fences(tab).size == 1 and not tab.overflows_horizontally(css(".new-race"))
 }
+
+test "a double click on Save doesn't go through to Start, which is behind it on a phone" {
+  set_time_limit(120s)
+  tab = open_list([creek()])
+  tab.resize(320, 640)
+  tab.scroll_by(css(".new-race"), 0, 2000)
+  start = tab.bounding_box("Start")
+  tab.click("Edit Creek")
+  tab.type("Posts", "100")
+  expect tab.bounding_box("Save").overlaps(start)
+  tab.double_click("Save")
+  expect tab.stored(:local, "race") is none and own_fences(tab) == ["Creek 100 posts"]
+}
+
+test "a post stays under the pointer when it makes a ditch too wide" {
+  set_time_limit(120s)
+  tab = edit_creek()
+  tab.resize(320, 720)
+  place = tab.bounding_box("Ditch at post 14")
+  switch_posts(tab, [14])
+  expect tab.bounding_box("Ditch at post 14") == place
+}
