@@ -1,6 +1,8 @@
 import widgets/dialog
 import ./afterward/afterward { Afterward }
 import ./controls { Controls }
+import ./fences/editor { Editor }
+import ./fences/kept
 import ./fences/sharing { OpenedLink }
 import ./game
 import ./guide { Guide }
@@ -31,6 +33,10 @@ claim never uses History.play except [logbook.enter, SavedRace.replay]
 claim never uses game.choose except [Controls, keys.press]
 claim never uses game.start except [Controls, NewRace]
 
+// A kept fence is only deleted after a yes, and only the editor saves one.
+claim before kept.delete(_) { dialog.confirm returned true }
+claim never uses kept.save except [Editor]
+
 view Page() {
   // While New race is open, this names the fence that it opened on.
   var setting_up: Text? = none
@@ -44,7 +50,9 @@ view Page() {
       <Controls/>
     </div>
     if game.now.winner() is not none { <Afterward key={game.races_shown}/> } else { <Guide/> }
-    if @setting_up is some(name) { <NewRace fence_name={name} on.close={@setting_up = none}/> }
+    if @setting_up is some(name) {
+      <NewRace fence_name={name} on.close={@setting_up = none}/>
+    }
     <dialog.ConfirmDialog/>
   </main>
 }

@@ -52,7 +52,9 @@ pub const winning_run = triples([6, 3, 6, 3, 6, 4, 6])
 pub fn triples(faces: [Die]) -> List<Roll> { faces.map(die => [die, die, die]) }
 
 // Its ditches are at posts 3–7, 10–13 and 15–19.
-pub fn creek() -> Design { Design { name: "Creek", fence: Fence("...~~~~~..~~~~.~~~~~") } }
+pub fn creek() -> Design {
+  Design { name: "Creek", fence: Fence("...~~~~~..~~~~.~~~~~") }
+}
 
 // A fence as it's saved, whether or not it keeps the rules.
 pub fn saved_fence(name: Str, sketch: Str) -> Text {
@@ -84,7 +86,8 @@ pub fn open_list(designs: List<Design>) -> BrowserTab {
 // What New race lists after the standard three.
 pub fn own_fences(tab: BrowserTab) -> List<Text> {
   listed = tab.texts(css(".listed label"))
-  expect listed[..3].join(", ") == "Home Paddock 40 posts, Rabbit Fence 60 posts, Dingo Fence 100 posts"
+  expect listed[..3].join(", ")
+    == "Home Paddock 40 posts, Rabbit Fence 60 posts, Dingo Fence 100 posts"
   listed[3..]
 }
 

@@ -21,6 +21,7 @@ pub fn begin(chosen: Setup) {
 
 pub fn enter(move: Move) {
   claim is_after_playing(old @story, move, @story) and @lineup == old @lineup
+  claim @story.now.fence == (old @story).now.fence
 
   @story.play(move)
 }

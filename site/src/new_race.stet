@@ -48,7 +48,12 @@ pub view NewRace(fence_name: Text, on.close) {
           </label>
         }
       </fieldset>
-      <FenceList picked={@picked} on.pick={@picked_name = value} on.open={@editing = value} on.share={@sharing = value}/>
+      <FenceList
+        picked={@picked}
+        on.pick={@picked_name = value}
+        on.open={@editing = value}
+        on.share={@sharing = value}
+      />
       <div class="names">
         <label>
           "Your kangaroo"

@@ -13,6 +13,9 @@ pub fn SavedRace.replay(self) -> History {
   claim result.start() == @lineup.start()
   claim every step in result.steps { @moves.has(step.move) }
 
+  // It's still on the fence that was saved with it.
+  claim result.now.fence == @lineup.course.fence()
+
   // A race that was saved comes back just as it was, with every step and any dice that are waiting.
   claim every original: History {
     if @is_save_of(original) { result == original }

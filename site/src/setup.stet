@@ -2,6 +2,7 @@
 import json { Json }
 import unicode
 import ./rules/course { Course }
+import ./rules/design { can_get_home, strands_nobody }
 import ./rules/kangaroo { resting_at }
 import ./rules/race { Race, Side }
 
@@ -21,6 +22,13 @@ pub Setup is Json
 pub fn Setup.start(self) -> Race {
   claim result.fence == @course.fence() and result.turn == @first and result.roll is none
   claim every side: Side { result.kangaroo(side) == resting_at(0) }
+
+  // Every race begins here, whether its fence was built, shared or saved.
+  claim every post in 0..result.fence.finish() { can_get_home(result.fence, post) }
+
+  prove every post in 0..@course.fence().finish() { can_get_home(@course.fence(), post) } by {
+    strands_nobody(@course.fence(), post)
+  }
 
   Race(@course.fence(), @first)
 }

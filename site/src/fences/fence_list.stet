@@ -40,7 +40,8 @@ pub view FenceList(picked: Course, on.pick: Text, on.open: Draft, on.share: Desi
         </label>
         <Actions
           listed={listed}
-          on.open={on.open(value)} on.share={on.share(value)}
+          on.open={on.open(value)}
+          on.share={on.share(value)}
           on.delete={ask_to_delete(listed.title())}
         />
       </div>

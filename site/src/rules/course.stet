@@ -10,9 +10,12 @@ pub Course is Json
 
 pub const standard: List<Course> = [:paddock, :rabbit, :dingo]
 
-const paddock_sketch = "...~..~.~~~.~~~~.~~.~..~..~~~~.~~~~.~..."
-const rabbit_sketch = "...~.~.~~..~~~~.~~~..~.....~.~~~~.~~~~.~~....~..~~~~.~~~~..~"
-const dingo_sketch = "...~~~..~~~~.~~~~.~.....~.~~~~.~~~~...~...~.~~~~.~~~~...~...~~~~.~~~~.~.....~...~.~~~~.~~~~.~~.~...~"
+const paddock_fence = Fence("...~..~.~~~.~~~~.~~.~..~..~~~~.~~~~.~...")
+const rabbit_fence = Fence("...~.~.~~..~~~~.~~~..~.....~.~~~~.~~~~.~~....~..~~~~.~~~~..~")
+
+const dingo_fence = Fence(
+  "...~~~..~~~~.~~~~.~.....~.~~~~.~~~~...~...~.~~~~.~~~~...~...~~~~.~~~~.~.....~...~.~~~~.~~~~.~~.~...~"
+)
 
 pub fn Course.title(self) -> Text {
   match self {
@@ -24,10 +27,12 @@ pub fn Course.title(self) -> Text {
 }
 
 pub fn Course.fence(self) -> Fence {
+  claim design.is_allowed(result)
+
   match self {
-    :paddock => Fence(paddock_sketch)
-    :rabbit => Fence(rabbit_sketch)
-    :dingo => Fence(dingo_sketch)
+    :paddock => paddock_fence
+    :rabbit => rabbit_fence
+    :dingo => dingo_fence
     :own(built) => built.fence
   }
 }

@@ -2,7 +2,7 @@
 import json { Json }
 import unicode
 import ./course
-import ./fence { Fence }
+import ./fence { Fence, Post }
 
 pub const fewest_posts = 20
 pub const most_posts = 100
@@ -24,16 +24,50 @@ pub fn is_allowed(fence: Fence) -> Bool {
 
   var width = 0
   for post in 0..fence.finish() {
+    invariant 0 <= width <= 5
+      and every wet in post - width..post { wet >= 0 and fence.is_ditch(wet) }
+    invariant post == 0 or (width < post and not fence.is_ditch(post - width - 1))
+    invariant every first in 0..post - 5 { not starts_six_ditches(fence, first) }
+
     width = if fence.is_ditch(post) { width + 1 } else { 0 }
-    if width > widest_ditch { return false }
+    if width > widest_ditch {
+      prove starts_six_ditches(fence, post - 5)
+      return false
+    }
   }
 
   Length.of(fence.finish()) is not none
 }
 
 spec fn has_no_six_ditches_in_a_row(fence: Fence) -> Bool {
-  every first in 0..fence.finish() - 5 {
-    any post in first..first + 6 { not fence.is_ditch(post) }
+  every first in 0..fence.finish() - 5 { not starts_six_ditches(fence, first) }
+}
+
+spec fn starts_six_ditches(fence: Fence, first: Int) -> Bool {
+  every post in first..first + 6 { 0 <= post < fence.finish() and fence.is_ditch(post) }
+}
+
+// Some hop from this rest lands further on, and so does one from a rest there, all the way home.
+pub spec fn can_get_home(fence: Fence, post: Post) -> Bool {
+  decreases fence.finish() + 6 - post
+
+  if post >= fence.finish() { return true }
+  any die in 1..=6 {
+    not fence.is_ditch(post + die) and can_get_home(fence, post + die)
+  }
+}
+
+pub proof fn strands_nobody(fence: Fence, post: Post) {
+  require is_allowed(fence)
+  claim can_get_home(fence, post)
+  decreases fence.finish() + 6 - post
+
+  if post < fence.finish() {
+    prove not starts_six_ditches(fence, post + 1)
+    prove any die in 1..=6 { not fence.is_ditch(post + die) }
+    prove every die in 1..=6 { can_get_home(fence, post + die) } by {
+      strands_nobody(fence, post + die)
+    }
   }
 }
 

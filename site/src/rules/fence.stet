@@ -27,7 +27,10 @@ pub fn Fence.with_ditches(finish: Post, spans: [(Int, Int)]) -> Fence {
   require finish > 0
 
   Fence {
-    ditches: List.filled_by(finish, post => post > 0 and spans.any(span => span.0 <= post <= span.1)),
+    ditches: List.filled_by(
+      finish,
+      post => post > 0 and spans.any(span => span.0 <= post <= span.1),
+    ),
   }
 }
 
@@ -39,7 +42,9 @@ pub fn Fence.is_ditch(self, post: Post) -> Bool { post < @ditches.size and @ditc
 pub fn Fence.switch(edit self, post: Post) {
   require 0 < post < @finish()
   claim @finish() == old @finish()
-  claim every other: Post { (@is_ditch(other) != (old self).is_ditch(other)) == (other == post) }
+  claim every other: Post {
+    (@is_ditch(other) != (old self).is_ditch(other)) == (other == post)
+  }
 
   @ditches[post] = not @ditches[post]
 }
@@ -57,6 +62,7 @@ pub fn Fence.with_finish(self, finish: Post) -> Fence {
 pub fn Fence.ditch_spans(self) -> List<(Int, Int)> {
   // The spans leave out no ditch, and cover no firm ground.
   claim every post in 0..@finish() { @is_ditch(post) == covers(result, post) }
+  claim every span in result { span.0 > 0 and span.1 > 0 and span.0 + span.1 <= @finish() }
 
   var spans = List<(Int, Int)>(), first = 0
   for post in 1..@finish() {

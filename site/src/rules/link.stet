@@ -21,13 +21,28 @@ pub fn read(query: Str) -> Link {
 }
 
 fn layout_text(fence: Fence) -> Text {
+  claim is_plain(result)
+  claim result.parts(',')
+    == [signed_decimal(fence.finish())] + fence.ditch_spans().map(span => written(span))
+
   var text = "{fence.finish()}"
-  for (first, size) in fence.ditch_spans() { text += ",{ditch_text(first, first + size - 1)}" }
+  spans = fence.ditch_spans()
+  for at, span in spans {
+    invariant is_plain(text)
+    invariant text.parts(',')
+      == [signed_decimal(fence.finish())] + spans[..at].map(done => written(done))
+
+    proof parts_join(text, ',', written(span))
+    text += ",{ditch_text(span)}"
+  }
 
   text
 }
 
-fn ditch_text(first: Int, last: Int) -> Text {
+fn ditch_text(span: (Int, Int)) -> Text {
+  claim result == written(span)
+
+  (first, last) = (span.0, span.0 + span.1 - 1)
   if first == last { "{first}" } else { "{first}-{last}" }
 }
 
@@ -43,4 +58,81 @@ fn read_layout(text: Str) -> Fence? {
 fn read_ditch(text: Str) -> (Int, Int)? {
   (first, last) = text.cut('-')
   (try first.to_int(), try (last else first).to_int())
+}
+
+pub proof fn gives_back_what_was_shared(shared: Design) {
+  claim read(query_of(shared)) == :offers(shared.name, shared.fence)
+
+  layout_reads_back(shared.fence)
+  needs_no_escapes(layout_text(shared.fence))
+}
+
+proof fn layout_reads_back(fence: Fence) {
+  require is_allowed(fence)
+  claim read_layout(layout_text(fence)) == fence
+
+  prove every span in fence.ditch_spans() {
+    read_ditch(ditch_text(span)) == some((span.0, span.0 + span.1 - 1))
+  } by {
+    ditch_reads_back(span)
+  }
+
+  parts = layout_text(fence).split(',').list()
+  spans = fence.ditch_spans()
+  prove parts.size == spans.size + 1 and parts[0].to_int() == fence.finish()
+  prove every at, span in spans { parts[at + 1] == ditch_text(span) }
+  prove every at, span in spans {
+    read_ditch(parts[1..][at]) == some((span.0, span.0 + span.1 - 1))
+  }
+
+  found = parts[1..].filter_map(part => read_ditch(part))
+  prove every span in spans {
+    any ditch in found { ditch.0 == span.0 and ditch.1 == span.0 + span.1 - 1 }
+  }
+
+  prove every ditch in found {
+    any span in spans { ditch.0 == span.0 and ditch.1 == span.0 + span.1 - 1 }
+  }
+
+  prove every post in 0..fence.finish() {
+    Fence.with_ditches(fence.finish(), found).is_ditch(post) == fence.is_ditch(post)
+  }
+
+  prove Fence.with_ditches(fence.finish(), found) == fence
+}
+
+proof fn ditch_reads_back(span: (Int, Int)) {
+  require 0 < span.0 <= 100 and 0 < span.1 <= 100
+  claim read_ditch(ditch_text(span)) == some((span.0, span.0 + span.1 - 1))
+}
+
+proof fn needs_no_escapes(layout: Str) {
+  require is_plain(layout)
+  claim url.params_of("fence=" + layout) == [url.SpecParam { name: "fence", value: layout }]
+
+  decodes_to_itself(layout)
+  decodes_to_itself("fence")
+  parts_one("fence=" + layout, '&')
+  prove ("fence=" + layout).cut('=').0 == "fence"
+}
+
+proof fn decodes_to_itself(text: [u8]) {
+  require is_plain(text)
+  claim url.form_decode(text) == text
+
+  if text.size > 0 { decodes_to_itself(text[1..]) }
+}
+
+spec fn is_plain(text: [u8]) -> Bool {
+  every byte in text { byte is not '%' | '+' | '&' }
+}
+
+spec fn written(span: (Int, Int)) -> [u8] {
+  claim is_plain(result) and not result.has(',')
+
+  if span.1 == 1 {
+    signed_decimal(span.0)
+  } else {
+    signed_decimal(span.0) + "-" + signed_decimal(span.0 + span.1 - 1)
+  }
 }

@@ -18,6 +18,26 @@ pub type Shelf { pub readonly designs: List<Design> }
 
 // The fence takes the place of the one called `replacing`. If there's none, it goes last.
 pub fn Shelf.keep(edit self, typed_name: Str, fence: Fence, replacing: Text?) {
+  spec trimmed = unicode.trim(typed_name)
+  spec was = old @designs
+  spec is_edit = any kept in was { replacing == kept.name }
+  spec is_free = not is_standard_name(trimmed) and every kept in was {
+    replacing == kept.name or not is_same_name(kept.name, trimmed)
+  }
+
+  claim succeeds
+    == (is_allowed(fence) and fits_as_name(trimmed) and is_free and (is_edit or was.size < 12))
+  claim if fails { identical(self, old self) }
+  claim if succeeds {
+    at = was.find_where(kept => replacing == kept.name) else was.size
+    @designs.size == max(was.size, at + 1)
+      and @designs[at].name == trimmed
+      and @designs[at].fence == fence
+  }
+
+  // No other fence is lost, changed or moved.
+  claim every at, kept in was { replacing == kept.name or @designs.get(at) == kept }
+
   name = unicode.trim(typed_name)
   place = @designs.find_where(kept => replacing == kept.name)
   if not is_allowed(fence) { fail Refusal.bad_layout }
@@ -32,7 +52,11 @@ pub fn Shelf.keep(edit self, typed_name: Str, fence: Fence, replacing: Text?) {
   if place is some(at) { @designs[at] = built } else { @designs.push(built) }
 }
 
-pub fn Shelf.remove(edit self, name: Str) { @designs.retain(kept => kept.name != name) }
+pub fn Shelf.remove(edit self, name: Str) {
+  claim @designs == (old @designs).filter(kept => kept.name != name)
+
+  @designs.retain(kept => kept.name != name)
+}
 
 pub fn Shelf.text(self) -> Text { json.encode(@designs) }
 
