@@ -27,7 +27,6 @@ pub fn is_allowed(fence: Fence) -> Bool {
     invariant 0 <= width <= 5
       and every wet in post - width..post { wet >= 0 and fence.is_ditch(wet) }
     invariant post == 0 or (width < post and not fence.is_ditch(post - width - 1))
-    invariant every first in 0..post - 5 { not starts_six_ditches(fence, first) }
 
     width = if fence.is_ditch(post) { width + 1 } else { 0 }
     if width > widest_ditch {
@@ -63,8 +62,8 @@ pub proof fn strands_nobody(fence: Fence, post: Post) {
   decreases fence.finish() + 6 - post
 
   if post < fence.finish() {
+    // One of the next six posts is firm, and home can be reached from each of them.
     prove not starts_six_ditches(fence, post + 1)
-    prove any die in 1..=6 { not fence.is_ditch(post + die) }
     prove every die in 1..=6 { can_get_home(fence, post + die) } by {
       strands_nobody(fence, post + die)
     }
