@@ -103,3 +103,12 @@ pub fn save_as(tab: BrowserTab, name: Str) {
   tab.type("Name", name)
   tab.click("Save")
 }
+
+// The longest fences that can be built: the barest, the wettest and the slowest to work out.
+pub fn extreme_fences() -> List<Fence> {
+  [
+    Fence(".".repeat(100)),
+    Fence("...." + ".~~~~~".repeat(16)),
+    Fence(".".repeat(76) + ".~~~~~".repeat(4)),
+  ]
+}

@@ -54,6 +54,15 @@ test "one's own fence is deleted after confirming, and a standard one can only b
   expect tab.stored(:local, "race") is none
 }
 
+test "if the browser won't save a deletion, the page says so and the fence stays" {
+  set_time_limit(120s)
+  tab = open_list([creek()])
+  tab.set_storage_full(true)
+  for target in ["Delete Creek", "Delete"] { tab.click(target) }
+  expect tab.is_visible("This browser couldn't save that. Its storage may be full or turned off.")
+  expect own_fences(tab) == ["Creek 20 posts"]
+}
+
 const creek_rolls: List<Roll> = [[2, 2, 2], [2, 2, 2], [4, 5, 1], [6, 6, 6], [6, 6, 6]]
 
 fn edit_and_delete_creek(tab: BrowserTab) {

@@ -1,4 +1,5 @@
 import random
+import ../helpers { extreme_fences }
 import ./course { Course }
 
 fn fraction(chance: Int) -> F64 { F64(chance) / F64(certain) }
@@ -108,7 +109,15 @@ fn firm_posts(fence: Fence) -> List<Int> {
 // Random races seldom have one kangaroo far ahead, or much at stake.
 test "on each course, the chances are right for every pair of rests" {
   set_time_limit(120s)
-  fence = each(Course.paddock, :rabbit, :dingo).fence()
+  check_every_pair_of_rests(each(Course.paddock, :rabbit, :dingo).fence())
+}
+
+test "so they are on the most extreme fences that can be built" {
+  set_time_limit(120s)
+  for fence in extreme_fences() { check_every_pair_of_rests(fence) }
+}
+
+fn check_every_pair_of_rests(fence: Fence) {
   odds = Odds(fence)
   for post in firm_posts(fence) {
     for waiting_at in firm_posts(fence) {

@@ -1,3 +1,4 @@
+import ../helpers { extreme_fences }
 import ./course { Course }
 import ./fence { Fence }
 import ./kangaroo { Kangaroo, resting_at }
@@ -43,4 +44,17 @@ test "the rival only makes legal moves, and beats a sensible rule of thumb"
   }
 
   expect wins > 300
+}
+
+test "the rival gets home on the most extreme fences that can be built" with Cup = cup.FairCup {} {
+  set_time_limit(120s)
+  for fence in extreme_fences() {
+    odds = Odds(fence)
+    var race = Race(fence, :blue)
+    for _ in 0..2000 {
+      if race.winner() is none { expect race.play(next_move(odds, race)) }
+    }
+
+    expect race.winner() is not none
+  }
 }
