@@ -56,6 +56,15 @@ These must always hold:
 - A race's history is an unbroken chain of legal moves. Each is recorded once, and leaves the earlier ones as they were.
 - Replaying a saved race gives that very race back, with any dice that were waiting. Any other list of moves still gives a legal race from the start.
 
+**Fences:**
+
+- Every race, new or loaded, begins on a fence of 20 to 100 posts with no ditch wider than five. From every post of it, there's a way home by single hops and rests.
+- No move changes a race's fence or its name, and a loaded race is on the fence that was saved with it.
+- Reading a link's query gives back exactly the fence and name that it was written from, and no query gives a layout that breaks the rules. Putting the query in an address and taking it out again are only tested.
+- Switching a post changes that post alone, and a new length keeps just the ditches before the new finish.
+- The list never has more than twelve fences, or two of one name. It takes a fence just when the layout and the name are allowed and there's room, and keeping or deleting one leaves the others as they were, in order. Counting a name's characters, and telling that two names are the same, are only tested.
+- A fence is only deleted after a yes.
+
 **The rival:**
 
 - It rests when it may and its calculated chance is higher for resting, and never otherwise. It keeps a die that it rates highest, and its moves are legal. That the calculation is right, and that it ends, are only tested.
@@ -73,34 +82,37 @@ These must always hold:
 - They have each choice between hopping and resting once, in order, and nothing else. Each has the race and the calculated odds from before the dice fell, and says rightly whether the kangaroo rested, landed or fell.
 - A call is faulted just when it gave up half a point or more of its calculated chance, however the dice then fell, and is a toss-up just when the two chances were closer than that. No verdict tells of something that didn't happen. A scorecard's count of good calls agrees with the chart.
 
-The compiler also checks, for every handler and task, that a move is only entered by the controls, the keys or the rival's task, that nothing else takes dice, that only the controls and **New race** start a race, and that only the cup uses random numbers. The race also changes when a save is replayed, and no claim stops logbook.stet from replaying the wrong one.
+The compiler also checks, for every handler and task, that a move is only entered by the controls, the keys or the rival's task, that nothing else takes dice, that only the controls and **New race** start a race, that only the editor saves a fence, and that only the cup and the editor use random numbers. The race also changes when a save is replayed, and no claim stops logbook.stet from replaying the wrong one.
 
 The proofs about the page suppose that its vars and tasks behave as Stet's experimental model says. Each is about a single move. No proof says what's drawn.
 
 ## What's only tested
 
-- The chances: against a case worked by hand, a few figures from a separate solver, and a slow model that tries all 216 rolls. That model checks every pair of rests on the three fences, and every position on the Home Paddock and on short generated fences.
+- The chances: against a case worked by hand, a few figures from a separate solver, and a slow model that tries all 216 rolls. That model checks every pair of rests on the three standard fences and three extreme ones, and every position on the Home Paddock and on short generated fences.
 - That the dice are fair, that the ditch risk is right, that luck and judgment add up to the result, and the line that shows the chance move by move.
-- That on each fence more spring means more risk on average, no rest leaves you stranded, and going first wins under 56% of races.
+- That on each standard fence more spring means more risk on average, and going first wins under 56% of races.
+- The editor: its controls and messages, that its chance is for the layout that's showing, that Cancel changes nothing, and that a surprise is found at every length.
+- That kept fences reach the browser and the other tabs, that a broken one is left out, that a garbled link is refused, and that **Race again** keeps its fence.
 - How moves fit together: that the rival takes its turns, that every legal move has its button, that each button and key makes the right choice and a held key makes no more, where the focus goes, who starts a rematch, and that a move in the air isn't acted out in a new race.
 - That a save reaches the browser, reads back from its text, and is loaded when the page opens. Two tabs that get random keys and reloads stay on one race, lose no move and waste no roll.
 - What the page says and draws, including the chart, and fitting a phone. Two whole races of random keys and reloads are compared with a plain model, move by move and bar by bar. The sounds are only tested to play without an error.
 
 ## What's checked as it runs
 
-Indexes and the ranges of numbers are checked wherever they aren't proved, as is that the rival is only asked to move on its own turn, in a race that isn't over. A save that can't be read gives a fresh race when the page opens.
+Indexes and the ranges of numbers are checked wherever they aren't proved, as is that the rival is only asked to move on its own turn, in a race that isn't over. A save that can't be read gives a fresh race when the page opens. **Surprise me** checks each layout that it tries, and goes on until one is allowed and under 60%.
 
-If the browser can't save, the page says so and the race goes on, but a reload goes back to the last save. A browser has no lock on its storage, so if two tabs move within a few milliseconds, only one of the moves is kept.
+If the browser can't save, the page says so and the race goes on, but a reload goes back to the last save. A browser has no lock on its storage, so if two tabs both move, or both change the list of fences, within a few milliseconds, only one of the two is kept.
 
 ## The code
 
 | In site/src | What it has |
 |-|-|
-| rules/ | The race, the odds, the rival and the review, with no vars or views |
+| rules/ | The race, the odds, the rival, the review, and the rules for fences and their links, with no vars or views |
 | logbook.stet | The race that's being run, the only ways to change it, and saving and loading it |
 | game.stet | Who moves when, and the timing of the moves |
+| fences/ | The editor, the list of fences, keeping them in the browser, and sharing |
 | scene/ | The picture of the fence |
 | afterward/ | The charts |
 | app.stet and the rest | The page, its controls and the form of a save |
 
-It uses Stet's look, icons, dialog, shortcuts and data table. It leaves out tooltips, because a bar's details need a picture and have to work by touch, and extra/zoomable, because the picture follows the kangaroo by itself and the whole fence is drawn above it.
+It uses Stet's look, icons, dialog, shortcuts, list keys and data table. It leaves out tooltips, because a bar's details need a picture and have to work by touch, and extra/zoomable, because the picture follows the kangaroo by itself and the whole fence is drawn above it. The editor is a plain `<dialog>`, because the widget closes at a stray tap beside it, and the fences aren't in a `storage.slot`, because that goes on showing a value that it couldn't save.
