@@ -1,6 +1,6 @@
 # Long Fence Hops
 
-A push-your-luck dice race for two kangaroos, in HTML and SVG. Race a friend on one screen, or race Boomer, who's played by the page. Afterward, a chart shows which gambles were worth taking, and how much of the result was luck.
+A push-your-luck dice race for two kangaroos, in HTML and SVG. Race a friend on one screen, or race Boomer or Joey, who are played by the page. Afterward, a chart shows which gambles were worth taking, and how much of the result was luck.
 
 It's written in Stet, whose pages are experimental, and it has only been tried in Chromium.
 
@@ -16,11 +16,28 @@ It's written in Stet, whose pages are experimental, and it has only been tried i
 - **Rest** (R) saves your place, loses your spring and ends your turn. You can rest after any hop, but not once you've rolled again.
 - The first to reach the last post, or pass it, wins. The other side goes first in a rematch.
 
-**New race** picks the opponent, the names and the fence. Two kangaroos may share a name. **Show the odds** puts your chance of winning on the choices as you play. A reload keeps the race. Every tab of one browser shows that same race, and it can be played from any of them.
+**New race** picks the opponent, the names and the fence. Its **Start** and **Cancel** stay in view while the rest scrolls, and so does the warning that a race is under way. Two kangaroos may share a name. **Show the odds** puts your chance of winning on the choices as you play. A reload keeps the race. Every tab of one browser shows that same race, and it can be played from any of them.
 
 The brief doesn't say when a turn ends, so that rule is this page's own. So is having to hop once before resting, without which two players could pass for ever.
 
 A *chance of winning* always supposes that both sides play their best from then on. A gamble was worth taking if hopping had the better chance before the dice fell. A call that was within half a percentage point is a toss-up, and isn't faulted.
+
+## The rivals
+
+These must always hold:
+
+- Boomer plays by its calculated chances, exactly as it did before there was a second rival.
+- Joey never keeps a die that lands in a ditch when another wouldn't.
+- A race's opponent never changes once it has begun.
+- Neither rival sees a roll early.
+
+**Boomer** knows the odds, and is the default. **Joey** is young and timid, and races on any fence, in Boomer's color and at Boomer's pace.
+
+- Joey keeps the smallest die that takes it home. If none does, it keeps the smallest that lands on firm ground, and if all three are ditches, the smallest. Of equal dice, it keeps the leftmost.
+- After a hop, Joey rests if the next hop's ditch risk is over 50%. Otherwise it hops on, however much is at stake. So the brief's rule that the rival only rests when its chances favor resting is Boomer's alone.
+- The odds, the editor's figure and the charts suppose best play by both sides, whoever is racing. Joey's mistakes show in the chart and on its scorecard as a person's would.
+
+A reload, another tab and **Race again** keep the opponent, and **New race** opens with the present race's picked. A race that was saved against Boomer, however long ago, loads against Boomer.
 
 ## Your own fences
 
@@ -35,7 +52,7 @@ These must always hold:
 - A fence has 20 to 100 posts, and any but the start and the finish can be a ditch. Lengthening adds firm ground, and shortening drops the ditches at or past the new finish.
 - A ditch is five posts wide at most. A wider one is marked and named, and the fence can't be saved until it's mended.
 - The editor says how often going first wins, for the layout that's showing and no other. **Surprise me** lays out a random fence of the same length on which that's under 60%.
-- Cancel changes nothing, and nothing in the editor makes a move or uses the race's dice. If it's Boomer's turn, Boomer plays on behind it, as it does behind **New race**.
+- Cancel changes nothing, and nothing in the editor makes a move or uses the race's dice. If it's a rival's turn, the rival plays on behind it, as it does behind **New race**.
 
 **Keeping.** Up to twelve fences are kept, the same in every tab, and listed after the standard three, oldest first. An edited one keeps its place.
 
