@@ -4,6 +4,7 @@ import ./rules/cup { Cup }
 import ./rules/design { Design }
 import ./rules/dice { Die, Roll }
 import ./rules/fence { Fence }
+import ./rules/race { Move, Race }
 
 // Gives these rolls in order.
 pub data LoadedCup { rolls: List<Roll> }
@@ -111,4 +112,12 @@ pub fn extreme_fences() -> List<Fence> {
     Fence("...." + ".~~~~~".repeat(16)),
     Fence(".".repeat(76) + ".~~~~~".repeat(4)),
   ]
+}
+
+// Someone who keeps the highest safe die, and rests once 15 posts are at stake.
+pub fn rule_of_thumb(race: Race) -> Move {
+  mover = race.standing.mover
+  roll = race.roll else return if mover.stake() >= 15 { :rest } else { :roll(Cup.roll()) }
+  highest_safe = roll.filter(die => not race.fence.is_ditch(mover.landing(die))).max() else roll[0]
+  :keep(roll.find(highest_safe) else panic("it came from the roll"))
 }

@@ -1,4 +1,4 @@
-import ../helpers { extreme_fences }
+import ../helpers { extreme_fences, rule_of_thumb }
 import ./course { Course }
 import ./fence { Fence }
 import ./kangaroo { Kangaroo, resting_at }
@@ -18,14 +18,6 @@ test "the rival passes up a six that would land it in a ditch" {
 test "the rival goes straight home, even if a shorter hop is just as sure" {
   standing = Standing { mover: resting_at(0), waiting_at: 0 }
   expect best_slot(Odds(Fence(".....")), standing, [4, 5, 1]) == 1
-}
-
-// Someone who keeps the highest safe die, and rests once 15 posts are at stake.
-fn rule_of_thumb(race: Race) -> Move {
-  mover = race.standing.mover
-  roll = race.roll else return if mover.stake() >= 15 { :rest } else { :roll(Cup.roll()) }
-  highest_safe = roll.filter(die => not race.fence.is_ditch(mover.landing(die))).max() else roll[0]
-  :keep(roll.find(highest_safe) else panic("it came from the roll"))
 }
 
 test "the rival only makes legal moves, and beats a sensible rule of thumb"
