@@ -3,6 +3,7 @@ import ./logbook
 import ./motion { Motion }
 import ./rules/cup { Cup }
 import ./rules/dice { Slot }
+import ./rules/joey
 import ./rules/odds { Odds }
 import ./rules/race { Move, Race, Side }
 import ./rules/rival
@@ -78,19 +79,31 @@ task rival_plays {
 }
 
 fn move_for_rival() {
-  // The rival is asked once, about the race as it stands and with this fence's odds.
-  claim rival.next_move.calls.size == 1
+  // This race's rival is asked once, and the other isn't asked.
+  spec opponent = old logbook.lineup.opponent
+  claim rival.next_move.calls.size == if opponent == :boomer { 1 } else { 0 }
+  claim joey.next_move.calls.size == if opponent == :joey { 1 } else { 0 }
+
+  // It's asked about the race as it stands, and Boomer is given this fence's odds.
+  claim before joey.next_move(asked) { asked == old logbook.story.now }
   claim before rival.next_move(odds, asked) {
     asked == old logbook.story.now and odds == Odds(old logbook.lineup.course.fence())
   }
 
   // Its answer is played, whatever it is, and no other dice are looked at.
   claim logbook.enter.calls.size == 1
-  claim before logbook.enter(move) { rival.next_move returned move }
-  claim never uses Cup except [rival.next_move]
+  claim before logbook.enter(move) {
+    rival.next_move returned move or joey.next_move returned move
+  }
+
+  claim never uses Cup except [rival.next_move, joey.next_move]
 
   if not @lineup.is_rival(@story.now.turn) { panic("the rival only moves on its own turn") }
-  perform(rival.next_move(@chances, @story.now))
+  match @lineup.opponent {
+    :boomer => perform(rival.next_move(@chances, @story.now))
+    :joey => perform(joey.next_move(@story.now))
+    :friend => panic("a friend makes their own moves")
+  }
 }
 
 pub type Choice = roll | keep(Slot) | rest

@@ -47,6 +47,8 @@ pub fn open_for_friends() -> BrowserTab {
   tab
 }
 
+pub const joey_option = "Joey the page, young and timid"
+
 // These run the Rabbit Fence in one turn, by posts 6, 15, 24, 33, 42, 52 and 62.
 pub const winning_run = triples([6, 3, 6, 3, 6, 4, 6])
 

@@ -42,7 +42,8 @@ pub view NewRace(fence_name: Text, on.close) {
               on.change={@draft.opponent = opponent}
             />
             match opponent {
-              :page => <span>"Boomer " <small>"the page, who knows the odds"</small></span>
+              :boomer => <span>"Boomer " <small>"the page, who knows the odds"</small></span>
+              :joey => <span>"Joey " <small>"the page, young and timid"</small></span>
               :friend => <span>"A friend " <small>"taking turns on this screen"</small></span>
             }
           </label>

@@ -6,12 +6,14 @@ import ./rules/design { can_get_home, strands_nobody }
 import ./rules/kangaroo { resting_at }
 import ./rules/race { Race, Side }
 
-pub type Opponent = page | friend
-pub Opponent is Json
+pub type Opponent = boomer | joey | friend
+
+// Boomer was the page's only rival when races were first saved.
+pub Opponent is Json { boomer as "page" }
 
 pub data Setup {
   course: Course = :rabbit,
-  opponent: Opponent = :page,
+  opponent: Opponent = :boomer,
   red_name: Text = "",
   blue_name: Text = "",
   first: Side = :red,
@@ -33,10 +35,13 @@ pub fn Setup.start(self) -> Race {
   Race(@course.fence(), @first)
 }
 
-pub fn Setup.is_rival(self, side: Side) -> Bool { side == :blue and @opponent == :page }
+pub fn Setup.is_rival(self, side: Side) -> Bool { side == :blue and @opponent != :friend }
 
 pub fn Setup.name_of(self, side: Side) -> Text {
-  if @is_rival(side) { return "Boomer" }
+  if @is_rival(side) {
+    return if @opponent == :joey { "Joey" } else { "Boomer" }
+  }
+
   typed = unicode.trim(if side == :red { @red_name } else { @blue_name })
   if typed.is_empty() { default_name(side) } else { typed }
 }

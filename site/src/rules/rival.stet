@@ -1,4 +1,4 @@
-// How the page plays.
+// How Boomer plays: always the move with the best calculated chance.
 import ./cup { Cup }
 import ./dice { Roll, Slot }
 import ./odds { Odds }

@@ -1,0 +1,171 @@
+// Races against Joey on the page, and what keeps a race's rival the same.
+import json
+import test_tabs { BrowserTab, becomes_true, css, wait }
+import ./helpers {
+  LoadedCup, commentary, creek, hop, joey_option, open_list, open_page, rest, roll,
+}
+import ./rules/cup { Cup }
+import ./rules/dice { Roll }
+import ./saved { SavedRace }
+
+with test_tabs
+
+const boomer_option = "Boomer the page, who knows the odds"
+
+fn start_race(opponent: Str, fence: Str) -> BrowserTab {
+  tab = open_list([creek()])
+  for target in [opponent, fence, "Start"] { tab.click(target) }
+
+  tab
+}
+
+fn hop_by(tab: BrowserTab, key: Str) {
+  roll(tab)
+  tab.press(key)
+  wait(1600ms)
+}
+
+// The place of each die that either side has kept, from 0 for the left one.
+fn kept_slots(tab: BrowserTab) -> List<Int> {
+  stored = tab.stored(:local, "race") else panic("the race wasn't saved")
+  json.decode<SavedRace>(stored).moves
+    .filter_map(move => if move is :keep(slot) { Int(slot) } else { none })
+}
+
+fn gambles(tab: BrowserTab) -> List<Text> {
+  List.filled_by(tab.count(css(".gamble")), at => tab.name_of(css(".gamble:nth-of-type({at + 1})")))
+}
+
+test "Joey is offered between Boomer and a friend, and Boomer is the default" {
+  tab = open_list([])
+  expect tab.texts(css(".option")).join("; ")
+    == "{boomer_option}; {joey_option}; A friend taking turns on this screen"
+  expect tab.is_checked(boomer_option)
+  tab.click(joey_option)
+  expect tab.count(css(".names input")) == 1
+  tab.click("Start")
+  expect tab.texts(css(".lane > strong")) == ["Rusty", "Joey"]
+  expect tab.texts(css(".lane.side-blue > strong")) == ["Joey"]
+}
+
+test "on Creek, Joey takes short hops, rests at a risk of 58% and gets home"
+    with Cup = LoadedCup {
+      rolls: [[5, 6, 4], [2, 4, 3], [1, 5, 4], [4, 6, 5], [6, 4, 3], [1, 4, 1]],
+    } {
+  set_time_limit(120s)
+  tab = start_race(joey_option, "Creek 20 posts")
+  hop_by(tab, "2")
+  expect commentary(tab)[1] == "Joey's turn…" and tab.is_disabled(css("#roll"))
+  wait(30s)
+  expect commentary(tab) == ["Joey rested at post 8.", "Rusty, roll to hop"]
+  hop_by(tab, "1")
+  wait(30s)
+  expect commentary(tab) == ["Joey hopped 7 posts and is home.", "Joey wins!"]
+  expect kept_slots(tab) == [1, 0, 2, 0, 0, 0]
+  expect gambles(tab) == [
+    "1. Joey at post 2: Worth it",
+    "2. Joey at post 8: Wise rest",
+    "3. Joey at post 14: Worth it",
+  ]
+  tab.click("2. Joey at post 8: Wise rest")
+  expect tab.has_text(css(".account p"), "a ditch risk of 58%, Joey rested.")
+}
+
+test "when all three are ditches, Joey keeps the first of the smallest"
+    with Cup = LoadedCup { rolls: [[5, 6, 4], [6, 3, 3]] } {
+  set_time_limit(120s)
+  tab = start_race(joey_option, "Creek 20 posts")
+  hop_by(tab, "2")
+  wait(30s)
+  expect commentary(tab)[0] == "Splash! Joey hit the ditch at post 3 and is back at the start."
+  expect kept_slots(tab) == [1, 1]
+}
+
+const paddock_rolls: List<Roll> = [
+  [4, 5, 3],
+  [2, 5, 1],
+  [2, 3, 2],
+  [2, 5, 3],
+  [3, 6, 6],
+  [3, 4, 5],
+  [2, 5, 4],
+  [4, 5, 3],
+  [4, 6, 5],
+]
+
+// Rusty rests at post 4 of the Home Paddock, and the rival's first roll is showing.
+fn begin_on_paddock(option: Str, rival: Str) -> BrowserTab {
+  tab = start_race(option, "Home Paddock 40 posts")
+  hop(tab)
+  rest(tab)
+  expect becomes_true(2s, () => tab.is_visible("{rival} rolled 2, 5 and 1."))
+  tab
+}
+
+fn finish_against_joey(tab: BrowserTab) {
+  wait(30s)
+  expect commentary(tab) == ["Joey rested at post 25.", "Rusty, roll to hop"]
+  hop_by(tab, "3")
+  wait(30s)
+  expect commentary(tab) == ["Joey hopped 10 posts and is home.", "Joey wins!"]
+  expect gambles(tab) == [
+    "1. Rusty at post 4: Too careful",
+    "2. Joey at post 1: Got away with it",
+    "3. Joey at post 4: Worth it",
+    "4. Joey at post 11: Worth it",
+    "5. Joey at post 19: Got away with it",
+    "6. Joey at post 25: Wise rest",
+    "7. Joey at post 30: Worth it",
+  ]
+  expect tab.texts(css(".scorecard.side-blue :is(h3, dd)"))
+    == ["Joey", "4 of 6", "−11.8", "−0.9", "+42.2"]
+}
+
+test "Joey's mistakes show in the chart and on its scorecard"
+    with Cup = LoadedCup { rolls: paddock_rolls } {
+  set_time_limit(120s)
+  tab = begin_on_paddock(joey_option, "Joey")
+  finish_against_joey(tab)
+  tab.click("Every gamble in figures")
+  expect not tab.screen().contains("Boomer")
+}
+
+test "from the roll where Joey keeps the 1, Boomer keeps the 5"
+    with Cup = LoadedCup { rolls: paddock_rolls } {
+  set_time_limit(120s)
+  tab = begin_on_paddock(boomer_option, "Boomer")
+  expect becomes_true(3s, () => tab.is_visible("Boomer hopped 5 posts to post 5."))
+}
+
+test "a race that was saved before there was a Joey goes on against Boomer" {
+  tab = open_page()
+  lineup = `{"course":"paddock","opponent":"page","red_name":"","blue_name":"","first":"red"}`
+  moves = `[{"roll":[4,5,3]},{"keep":0},"rest",{"roll":[2,5,1]}]`
+  tab.store(:local, "race", `{"lineup":` + lineup + `,"moves":` + moves + `}`)
+  tab.reload()
+  expect commentary(tab) == ["Boomer rolled 2, 5 and 1.", "Boomer is picking a die…"]
+  expect becomes_true(3s, () => tab.is_visible("Boomer hopped 5 posts to post 5."))
+}
+
+test "a cancelled New race, a reload, a second tab and Race again all keep Joey"
+    with Cup = LoadedCup { rolls: paddock_rolls + [[2, 5, 1]] } {
+  set_time_limit(120s)
+  tab = begin_on_paddock(joey_option, "Joey")
+  for target in ["New race", boomer_option, "Cancel"] { tab.click(target) }
+  tab.reload()
+  expect commentary(tab) == ["Joey rolled 2, 5 and 1.", "Joey is picking a die…"]
+  wait(300ms)
+  second = open_page()
+  expect second.texts(css(".lane > strong")) == ["Rusty", "Joey"]
+  finish_against_joey(tab)
+  expect commentary(second) == commentary(tab)
+
+  tab.click("Race again")
+  expect commentary(tab)[1] == "Joey's turn…" and commentary(second)[1] == "Joey's turn…"
+  tab.click("New race")
+  expect tab.is_checked(joey_option)
+
+  // Joey plays on as Joey, whoever is picked in front of it.
+  tab.click(boomer_option)
+  expect becomes_true(4s, () => commentary(tab)[0] == "Joey hopped 1 post to post 1.")
+}
