@@ -3,7 +3,7 @@
 import json
 import random
 import test_tabs { BrowserTab, css, wait }
-import ./helpers { LoadedCup, open_page }
+import ./helpers { LoadedCup, joey_option, open_page }
 import ./rules/dice { Die, Roll }
 import ./rules/fence { Fence }
 import ./rules/kangaroo { Kangaroo }
@@ -91,7 +91,9 @@ fn Model.end_turn_at(edit self, post: Int) {
   @turn = 1 - @turn
 }
 
-fn Model.is_boomers_turn(self) -> Bool { @runners[@turn].name == "Boomer" and not @is_over() }
+fn Model.is_rivals_turn(self) -> Bool {
+  @runners[@turn].name is "Boomer" | "Joey" and not @is_over()
+}
 
 fn Model.best_key(self, odds: Odds) -> Text {
   if @dice is some(dice) {
@@ -101,6 +103,20 @@ fn Model.best_key(self, odds: Odds) -> Text {
 
   outlook = odds.outlook(@standing())
   if @spring > 0 and outlook.if_resting > outlook.if_hopping { "r" } else { "h" }
+}
+
+fn Model.joeys_key(self) -> Text {
+  from = @runners[@turn].post + @spring
+  wet = [1, 2, 3, 4, 5, 6].filter(die => from + die < paddock.size and paddock[from + die] == '~')
+  dice = @dice else {
+    doomed = rolls.count(roll => roll.all(die => wet.has(die)))
+    return if @spring > 0 and doomed > rolls.size / 2 { "r" } else { "h" }
+  }
+
+  home = dice.filter(die => from + die >= paddock.size).min()
+  firm = dice.filter(die => not wet.has(die)).min()
+  kept = home else firm else dice.min() else panic("a roll has dice")
+  "{(dice.find(kept) else panic("it came from the roll")) + 1}"
 }
 
 fn expect_same_race(tab: BrowserTab, model: Model) {
@@ -133,9 +149,10 @@ fn expect_same_chart(tab: BrowserTab, calls: [Call], odds: Odds) {
 test "a race of random keys and reloads goes as the model says, and so does its chart"
     with test_tabs, Cup = LoadedCup { rolls } {
   set_time_limit(240s)
-  opponent = each("Boomer", "Misty")
+  opponent = each("Boomer", "Joey", "Misty")
   tab = open_page()
   tab.click("New race")
+  if opponent == "Joey" { tab.click(joey_option) }
   if opponent == "Misty" { tab.click("A friend taking turns on this screen") }
   tab.click("Home Paddock 40 posts")
   tab.click("Start")
@@ -155,10 +172,14 @@ test "a race of random keys and reloads goes as the model says, and so does its 
 
     wait(1400ms)
     if generator.below(12) == 0 { tab.reload() }
-    if model.is_boomers_turn() {
+    if model.is_rivals_turn() {
       tab.press(keys[generator.below(6)])
       wait(1m)
-      while model.is_boomers_turn() { expect model.press(model.best_key(odds)) }
+      while model.is_rivals_turn() {
+        expect model.press(
+          if opponent == "Joey" { model.joeys_key() } else { model.best_key(odds) }
+        )
+      }
     }
 
     expect_same_race(tab, model)

@@ -1,18 +1,30 @@
 import json
 import random
 import test_tabs { BrowserTab, css, wait }
-import ./helpers { commentary, open_for_friends, open_page }
+import ./helpers { commentary, joey_option, open_for_friends, open_page }
 import ./rules/cup { Cup, FairCup }
+import ./setup { Opponent }
 
 fn saved_moves(tab: BrowserTab) -> List<Move> {
   stored = tab.stored(:local, "race") else return []
   json.decode<SavedRace>(stored).moves
 }
 
-test "whatever is done in two tabs, no saved move is lost and every roll is played"
+fn open_against(opponent: Opponent) -> BrowserTab {
+  if opponent == :friend { return open_for_friends() }
+  tab = open_page()
+  if opponent == :joey {
+    for target in ["New race", joey_option, "Start"] { tab.click(target) }
+  }
+
+  tab
+}
+
+test "whatever is done in two tabs, no saved move is lost, every roll is played and the opponent stays"
     with test_tabs, Cup = FairCup {} {
   set_time_limit(240s)
-  tabs = [if each(false, true) { open_for_friends() } else { open_page() }, open_page()]
+  (opponent, name) = each((Opponent.boomer, "Boomer"), (:joey, "Joey"), (:friend, "Misty"))
+  tabs = [open_against(opponent), open_page()]
   var generator = random.new(1), kept = List<Move>()
   for _ in 0..50 {
     tab = tabs[generator.below(2)]
@@ -23,6 +35,7 @@ test "whatever is done in two tabs, no saved move is lost and every roll is play
     moves = saved_moves(tab)
     expect moves.size >= kept.size and moves[..kept.size] == kept
     expect moves.count(move => move is :roll(_)) == Cup.roll.calls.size
+    expect tab.texts(css(".lane > strong")) == ["Rusty", name]
     kept = moves
   }
 
