@@ -67,8 +67,8 @@ pub view NewRace(fence_name: Text, on.close) {
           </label>
         }
       </div>
-      if game.is_under_way { <p class="muted">"This ends the race that's under way."</p> }
       <footer>
+        if game.is_under_way { <p class="muted">"This ends the race that's under way."</p> }
         <button type="button" on.click={on.close()}>"Cancel"</button>
         <button class="primary">"Start"</button>
       </footer>
