@@ -65,7 +65,13 @@ fn clear_stage() {
 }
 
 // Going first is a small advantage, so it alternates.
-pub fn rematch() { start(Setup { ..@lineup, first: @lineup.first.other() }) }
+pub fn rematch() {
+  // The opponent, the names and the fence stay the same.
+  spec was = old logbook.lineup
+  claim logbook.begin(Setup { ..was, first: was.first.other() }) called
+
+  start(Setup { ..@lineup, first: @lineup.first.other() })
+}
 
 task rival_plays {
   run while @is_rivals_turn and @acting == :still

@@ -12,7 +12,7 @@ pub fn next_move(race: Race) -> Move {
 
   // It rests when it may and over half of all rolls are three ditches, and never otherwise. Five
   // wet faces make that 125 rolls of the 216, and four make it 64.
-  spec wet_faces = dice.faces.count(die => is_wet(race, die))
+  spec wet_faces = [1, 2, 3, 4, 5, 6].count(die => is_wet(race, die))
   claim (result is :rest) == (race.allows(:rest) and wet_faces >= 5)
 
   // It only takes dice from the cup once it has decided to hop, and it has to play those very dice.
