@@ -82,11 +82,13 @@ These must always hold:
 - The list never has more than twelve fences, or two of one name. It takes a fence just when the layout and the name are allowed and there's room, and keeping or deleting one leaves the others as they were, in order. Counting a name's characters, and telling that two names are the same, are only tested.
 - A fence is only deleted after a yes.
 
-**The rival:**
+**The rivals:**
 
-- It rests when it may and its calculated chance is higher for resting, and never otherwise. It keeps a die that it rates highest, and its moves are legal. That the calculation is right, and that it ends, are only tested.
-- It never sees a roll early. It takes dice from the cup only once it has decided to hop, takes them once, and answers with those very dice.
-- For each of its moves, the page asks it once, about the race as it stands and with that fence's odds, and plays its answer. So it can't throw a bad roll away.
+- Boomer rests when it may and its calculated chance is higher for resting, and never otherwise. It keeps a die that it rates highest. That the calculation is right, that it ends, and how Boomer breaks a tie between dice, are only tested.
+- Joey keeps just the die that's described above, and never one that lands in a ditch when another wouldn't. It rests when it may and five or six of a die's faces lead to a ditch, which is a risk of over 50%, and never otherwise.
+- The moves of both are legal, and neither sees a roll early. Each takes dice from the cup only once it has decided to hop, takes them once, and answers with those very dice.
+- For each of a rival's moves, the page asks the race's own rival once, about the race as it stands, and plays its answer. So it can't throw a bad roll away. Boomer is given that fence's odds.
+- No move changes a race's opponent. It's saved with the moves, loading another tab's save gives that save's opponent, and **Race again** begins a race with the same opponent, names and fence, and the other side first. That the opponent reads back from a save's text, and when the page opens, is only tested.
 
 **A person's moves:**
 
@@ -106,17 +108,19 @@ The proofs about the page suppose that its vars and tasks behave as Stet's exper
 ## What's only tested
 
 - The chances: against a case worked by hand, a few figures from a separate solver, and a slow model that tries all 216 rolls. That model checks every pair of rests on the three standard fences and three extreme ones, and every position on the Home Paddock and on short generated fences.
+- That Joey gets home on the standard fences and three extreme ones, and that a rule of thumb beats it in most races on the Rabbit Fence.
+- That **New race** starts the race against the opponent that's picked, that each rival has its own name, and that an old save loads against Boomer.
 - That the dice are fair, that the ditch risk is right, that luck and judgment add up to the result, and the line that shows the chance move by move.
 - That on each standard fence more spring means more risk on average, and going first wins under 56% of races.
 - The editor: its controls and messages, that its chance is for the layout that's showing, that Cancel changes nothing, and that a surprise is found at every length.
-- That kept fences reach the browser and the other tabs, that a broken one is left out, that a garbled link is refused, and that **Race again** keeps its fence.
-- How moves fit together: that the rival takes its turns, that every legal move has its button, that each button and key makes the right choice and a held key makes no more, where the focus goes, who starts a rematch, and that a move in the air isn't acted out in a new race.
-- That a save reaches the browser, reads back from its text, and is loaded when the page opens. Two tabs that get random keys and reloads stay on one race, lose no move and waste no roll.
-- What the page says and draws, including the chart, and fitting a phone. Two whole races of random keys and reloads are compared with a plain model, move by move and bar by bar. The sounds are only tested to play without an error.
+- That kept fences reach the browser and the other tabs, that a broken one is left out, and that a garbled link is refused.
+- How moves fit together: that a rival takes its turns, that every legal move has its button, that each button and key makes the right choice and a held key makes no more, where the focus goes, and that a move in the air isn't acted out in a new race.
+- That a save reaches the browser, reads back from its text, and is loaded when the page opens. Two tabs that get random keys and reloads stay on one race against one opponent, lose no move and waste no roll.
+- What the page says and draws, including the chart, and fitting a phone, with **Start** and **Cancel** in view and the focus clear of them. A whole race of random keys and reloads against each opponent is compared with a plain model, move by move and bar by bar. The sounds are only tested to play without an error.
 
 ## What's checked as it runs
 
-Indexes and the ranges of numbers are checked wherever they aren't proved, as is that the rival is only asked to move on its own turn, in a race that isn't over. A save that can't be read gives a fresh race when the page opens. **Surprise me** checks each layout that it tries, and goes on until one is allowed and under 60%.
+Indexes and the ranges of numbers are checked wherever they aren't proved, as is that a rival is only asked to move on its own turn, in a race that isn't over. A save that can't be read gives a fresh race when the page opens. **Surprise me** checks each layout that it tries, and goes on until one is allowed and under 60%.
 
 If the browser can't save, the page says so and the race goes on, but a reload goes back to the last save. A browser has no lock on its storage, so if two tabs both move, or both change the list of fences, within a few milliseconds, only one of the two is kept.
 
@@ -124,7 +128,7 @@ If the browser can't save, the page says so and the race goes on, but a reload g
 
 | In site/src | What it has |
 |-|-|
-| rules/ | The race, the odds, the rival, the review, and the rules for fences and their links, with no vars or views |
+| rules/ | The race, the odds, Boomer (rival.stet) and Joey, the review, and the rules for fences and their links, with no vars or views |
 | logbook.stet | The race that's being run, the only ways to change it, and saving and loading it |
 | game.stet | Who moves when, and the timing of the moves |
 | fences/ | The editor, the list of fences, keeping them in the browser, and sharing |
