@@ -65,45 +65,58 @@ These must always hold:
 
 ## What's proved
 
+Three limits apply to all of this. No proof says what's drawn, or which button does what. No proof says that the calculated chances are right. And the proofs about saving stop short of the browser: writing a race or the list of fences there, and reading it back, are only tested.
+
 **The race,** on any fence:
 
 - A hop covers exactly the kept die plus the previous one, or the kept die alone at the start and after a rest or a fall.
-- The ditches are where the fence's sketch has them. A ditch and a rest do just what's said above. Every legal move is accepted, and any other changes nothing, so nobody can rest or roll again to get out of a bad roll.
+- A ditch and a rest do just what's said above. Every legal move is accepted, and any other changes nothing, so nobody can rest or roll again to get out of a bad roll.
 - A saved place is never lost, nobody is left in a ditch, and the waiting kangaroo never moves. There's at most one winner, and a finished race never changes.
 - A race's history is an unbroken chain of legal moves. Each is recorded once, and leaves the earlier ones as they were.
-- Replaying a saved race gives that very race back, with any dice that were waiting. Any other list of moves still gives a legal race from the start.
+- Replaying a race's saved moves gives that very race back, with any dice that were waiting. Any other list of moves still gives a legal race from the start.
 
 **Fences:**
 
 - Every race, new or loaded, begins on a fence of 20 to 100 posts with no ditch wider than five. From every post of it, there's a way home by single hops and rests.
+- A standard fence's ditches are where its sketch in rules/course.stet puts them.
 - No move changes a race's fence or its name, and a loaded race is on the fence that was saved with it.
-- Reading a link's query gives back exactly the fence and name that it was written from, and no query gives a layout that breaks the rules. Putting the query in an address and taking it out again are only tested.
-- Switching a post changes that post alone, and a new length keeps just the ditches before the new finish.
-- The list never has more than twelve fences, or two of one name. It takes a fence just when the layout and the name are allowed and there's room, and keeping or deleting one leaves the others as they were, in order. Counting a name's characters, and telling that two names are the same, are only tested.
-- A fence is only deleted after a yes.
+- The part of a link after the `?` reads back as exactly the fence and name that it was written from, and never as a layout that breaks the rules. Putting it in an address and taking it out again are only tested.
+- Switching a post changes that post alone, and a new length keeps just the ditches before the new finish. Which lengths the editor applies while you type is only tested.
+- The list never has more than twelve fences, or two of one name. It takes a fence just when the layout and the name are allowed and there's room. Counting a name's characters, and telling that two names are the same, are only tested.
+- Saving an edit, or deleting, changes only the fence of that name, and a new fence changes no other. The rest stay in order. It isn't proved that the name still belongs to the fence that you opened, and with two tabs it may not (see REVIEWS.md).
+- **Delete** only goes ahead after a yes. That it removes the fence that it asked about is only tested.
 
 **The rivals:**
 
-- Boomer rests when it may and its calculated chance is higher for resting, and never otherwise. It keeps a die that it rates highest. That the calculation is right, that it ends, and how Boomer breaks a tie between dice, are only tested.
+- Boomer rests when it may and its calculated chance is higher for resting, and never otherwise. It keeps a die that it rates highest. How it breaks a tie between dice, and that its calculation ends, are only tested.
 - Joey keeps just the die that's described above, and never one that lands in a ditch when another wouldn't. It rests when it may and five or six of a die's faces lead to a ditch, which is a risk of over 50%, and never otherwise.
-- The moves of both are legal, and neither sees a roll early. Each takes dice from the cup only once it has decided to hop, takes them once, and answers with those very dice.
+- The moves of both are legal, and neither sees a roll early. Each rolls only once it has decided to hop, rolls once, and plays those very dice.
 - For each of a rival's moves, the page asks the race's own rival once, about the race as it stands, and plays its answer. So it can't throw a bad roll away. Boomer is given that fence's odds.
-- No move changes a race's opponent. It's saved with the moves, loading another tab's save gives that save's opponent, and **Race again** begins a race with the same opponent, names and fence, and the other side first. That the opponent reads back from a save's text, and when the page opens, is only tested.
+- No move changes a race's opponent. **Race again** begins a race with the same opponent, names and fence, and the other side first.
 
 **A person's moves:**
 
-- A choice makes exactly one move, the chosen one, if it's legal, it's a person's turn and no other move is being acted out. Otherwise it makes none. A roll takes dice from the cup once, and plays them, and no other choice takes any.
-- After each move, by either side, the page asks to save the lineup and every move so far, and does so before the move is acted out.
-- Loading another tab's save gives that save's lineup and race. If there's none that can be read, the race stays as it was.
+- A choice makes exactly one move, the chosen one, if it's legal, it's a person's turn and no other move is being acted out. Otherwise it makes none.
+- A hop rolls the dice once and plays that roll. No other choice rolls any.
+
+**Saving a race:**
+
+- After each move by either side, and before it's acted out, the page asks to save the opponent, the names, the fence, who went first and every move so far.
+- Loading another tab's save gives all of those as that tab saved them. If there's no save that can be read, the race stays as it was.
 
 **The chart's figures:**
 
-- They have each choice between hopping and resting once, in order, and nothing else. Each has the race and the calculated odds from before the dice fell, and says rightly whether the kangaroo rested, landed or fell.
-- A call is faulted just when it gave up half a point or more of its calculated chance, however the dice then fell, and is a toss-up just when the two chances were closer than that. No verdict tells of something that didn't happen. A scorecard's count of good calls agrees with the chart.
+- They have each choice between hopping and resting once, in order, and nothing else. Each has the position and the calculated chances from before the dice fell, and says rightly whether the kangaroo rested, landed or fell.
+- A call is faulted just when it gave up half a point or more of its calculated chance, however the dice then fell. It's a toss-up just when the two chances were closer than that. No verdict tells of something that didn't happen.
+- A scorecard's count of good calls agrees with the chart. Its points for calls, dice and luck are only tested.
 
-The compiler also checks, for every handler and task, that a move is only entered by the controls, the keys or the rival's task, that nothing else takes dice, that only the controls and **New race** start a race, that only the editor saves a fence, and that only the cup and the editor use random numbers. The race also changes when a save is replayed, and no claim stops logbook.stet from replaying the wrong one.
+**Nothing goes around these.** The compiler checks the whole page for each of the following:
 
-The proofs about the page suppose that its vars and tasks behave as Stet's experimental model says. Each is about a single move. No proof says what's drawn.
+- Only the controls, the keys and a rival make a move or roll the dice.
+- Only the controls and **New race** start a race, and only the editor saves a fence.
+- Only the dice and the editor use random numbers.
+
+The race also changes when a save is loaded, and that the right save is loaded, at the right time, is only tested. Each proof about the page covers a single move, and supposes that the page runs as Stet's experimental model says.
 
 ## What's only tested
 
