@@ -81,6 +81,22 @@ test "when all three are ditches, Joey keeps the first of the smallest"
   expect kept_slots(tab) == [1, 1]
 }
 
+test "Joey hops on unless the risk is over half and its chances favor resting"
+    with Cup = LoadedCup { rolls: [[3, 3, 3], [4, 4, 4], [1, 3, 5], [6, 5, 4], [2, 1, 6]] } {
+  set_time_limit(120s)
+  tab = start_race(joey_option, "Home Paddock 40 posts")
+  hop(tab)
+
+  // Hopping is better at post 4, and resting at post 19.
+  for (posts, post, risk) in [(4, 4, 58), (7, 11, 30), (8, 19, 30), (6, 25, 58)] {
+    expect becomes_true(5s, () => tab.is_visible("Joey hopped {posts} posts to post {post}."))
+    expect tab.texts(css("#roll small")) == ["{risk}% ditch risk"]
+  }
+
+  wait(30s)
+  expect commentary(tab) == ["Joey rested at post 25.", "Rusty, roll to hop"]
+}
+
 const paddock_rolls: List<Roll> = [
   [4, 5, 3],
   [2, 5, 1],
