@@ -104,6 +104,12 @@ fn move_for_rival() {
 
   claim never uses Cup except [rival.next_move, joey.next_move]
 
+  // Whichever rival it is, it only rests when its chances on this fence favor resting.
+  spec outlook = Odds(old logbook.lineup.course.fence()).outlook(old logbook.story.now.standing)
+  claim before logbook.enter(move) {
+    if move is :rest { outlook.if_resting > outlook.if_hopping }
+  }
+
   if not @lineup.is_rival(@story.now.turn) { panic("the rival only moves on its own turn") }
   match @lineup.opponent {
     :boomer => perform(rival.next_move(@chances, @story.now))
