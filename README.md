@@ -26,6 +26,7 @@ A *chance of winning* always supposes that both sides play their best from then 
 
 These must always hold:
 
+- Every rival rests only when its calculated chances favor resting.
 - Boomer plays by its calculated chances, exactly as it did before there was a second rival.
 - Joey never keeps a die that lands in a ditch when another wouldn't.
 - A race's opponent never changes once it has begun.
@@ -34,10 +35,10 @@ These must always hold:
 **Boomer** knows the odds, and is the default. **Joey** is young and timid, and races on any fence, in Boomer's color and at Boomer's pace.
 
 - Joey keeps the smallest die that takes it home. If none does, it keeps the smallest that lands on firm ground, and if all three are ditches, the smallest. Of equal dice, it keeps the leftmost.
-- After a hop, Joey rests if the next hop's ditch risk is over 50%. Otherwise it hops on, however much is at stake. So the brief's rule that the rival only rests when its chances favor resting is Boomer's alone.
+- After a hop, Joey rests if the next hop's ditch risk is over 50% and its calculated chance is higher for resting. Otherwise it hops on, however much is at stake. It's easier to beat than Boomer.
 - The odds, the editor's figure and the charts suppose best play by both sides, whoever is racing. Joey's mistakes show in the chart and on its scorecard as a person's would.
 
-A reload, another tab and **Race again** keep the opponent, and **New race** opens with the present race's picked. A race that was saved against Boomer, however long ago, loads against Boomer.
+A reload, another tab and **Race again** keep the opponent, and **New race** opens with the present race's picked. A race that was saved against Boomer, however long ago, loads against Boomer. A saved race keeps its past moves, even a rest that Joey wouldn't take today.
 
 ## Your own fences
 
@@ -88,10 +89,11 @@ Three limits apply to all of this. No proof says what's drawn, or which button d
 
 **The rivals:**
 
+- Whichever rival the page moves for, a rest is only played when its calculated chance on that fence is higher for resting than for hopping.
 - Boomer rests when it may and its calculated chance is higher for resting, and never otherwise. It keeps a die that it rates highest. How it breaks a tie between dice, and that its calculation ends, are only tested.
-- Joey keeps just the die that's described above, and never one that lands in a ditch when another wouldn't. It rests when it may and five or six of a die's faces lead to a ditch, which is a risk of over 50%, and never otherwise.
+- Joey keeps just the die that's described above, and never one that lands in a ditch when another wouldn't. It rests when it may, five or six of a die's faces lead to a ditch (a risk of over 50%) and its calculated chance is higher for resting, and never otherwise.
 - The moves of both are legal, and neither sees a roll early. Each rolls only once it has decided to hop, rolls once, and plays those very dice.
-- For each of a rival's moves, the page asks the race's own rival once, about the race as it stands, and plays its answer. So it can't throw a bad roll away. Boomer is given that fence's odds.
+- For each of a rival's moves, the page asks the race's own rival once, about the race as it stands, and plays its answer. So it can't throw a bad roll away. Each is given that fence's odds.
 - No move changes a race's opponent. **Race again** begins a race with the same opponent, names and fence, and the other side first.
 
 **A person's moves:**
@@ -121,7 +123,7 @@ The race also changes when a save is loaded, and that the right save is loaded, 
 ## What's only tested
 
 - The chances: against a case worked by hand, a few figures from a separate solver, and a slow model that tries all 216 rolls. That model checks every pair of rests on the three standard fences and three extreme ones, and every position on the Home Paddock and on short generated fences.
-- That Joey gets home on the standard fences and three extreme ones, and that a rule of thumb beats it in most races on the Rabbit Fence.
+- That Joey gets home on the standard fences and three extreme ones, and that a rule of thumb beats it more often than Boomer on each standard fence.
 - That **New race** starts the race against the opponent that's picked, that each rival has its own name, and that an old save loads against Boomer.
 - That the dice are fair, that the ditch risk is right, that luck and judgment add up to the result, and the line that shows the chance move by move.
 - That on each standard fence more spring means more risk on average, and going first wins under 56% of races.

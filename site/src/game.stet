@@ -90,11 +90,11 @@ fn move_for_rival() {
   claim rival.next_move.calls.size == if opponent == :boomer { 1 } else { 0 }
   claim joey.next_move.calls.size == if opponent == :joey { 1 } else { 0 }
 
-  // It's asked about the race as it stands, and Boomer is given this fence's odds.
-  claim before joey.next_move(asked) { asked == old logbook.story.now }
-  claim before rival.next_move(odds, asked) {
-    asked == old logbook.story.now and odds == Odds(old logbook.lineup.course.fence())
-  }
+  // It's asked about the race as it stands, and is given this fence's odds.
+  spec race = old logbook.story.now
+  spec fence_odds = Odds(old logbook.lineup.course.fence())
+  claim before joey.next_move(odds, asked) { asked == race and odds == fence_odds }
+  claim before rival.next_move(odds, asked) { asked == race and odds == fence_odds }
 
   // Its answer is played, whatever it is, and no other dice are looked at.
   claim logbook.enter.calls.size == 1
@@ -105,7 +105,7 @@ fn move_for_rival() {
   claim never uses Cup except [rival.next_move, joey.next_move]
 
   // Whichever rival it is, it only rests when its chances on this fence favor resting.
-  spec outlook = Odds(old logbook.lineup.course.fence()).outlook(old logbook.story.now.standing)
+  spec outlook = fence_odds.outlook(race.standing)
   claim before logbook.enter(move) {
     if move is :rest { outlook.if_resting > outlook.if_hopping }
   }
@@ -113,7 +113,7 @@ fn move_for_rival() {
   if not @lineup.is_rival(@story.now.turn) { panic("the rival only moves on its own turn") }
   match @lineup.opponent {
     :boomer => perform(rival.next_move(@chances, @story.now))
-    :joey => perform(joey.next_move(@story.now))
+    :joey => perform(joey.next_move(@chances, @story.now))
     :friend => panic("a friend makes their own moves")
   }
 }

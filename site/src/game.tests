@@ -105,12 +105,12 @@ fn Model.best_key(self, odds: Odds) -> Text {
   if @spring > 0 and outlook.if_resting > outlook.if_hopping { "r" } else { "h" }
 }
 
-fn Model.joeys_key(self) -> Text {
+fn Model.joeys_key(self, odds: Odds) -> Text {
   from = @runners[@turn].post + @spring
   wet = [1, 2, 3, 4, 5, 6].filter(die => from + die < paddock.size and paddock[from + die] == '~')
   dice = @dice else {
     doomed = rolls.count(roll => roll.all(die => wet.has(die)))
-    return if @spring > 0 and doomed > rolls.size / 2 { "r" } else { "h" }
+    return if doomed > rolls.size / 2 and @best_key(odds) == "r" { "r" } else { "h" }
   }
 
   home = dice.filter(die => from + die >= paddock.size).min()
@@ -177,7 +177,7 @@ test "a race of random keys and reloads goes as the model says, and so does its 
       wait(1m)
       while model.is_rivals_turn() {
         expect model.press(
-          if opponent == "Joey" { model.joeys_key() } else { model.best_key(odds) }
+          if opponent == "Joey" { model.joeys_key(odds) } else { model.best_key(odds) }
         )
       }
     }

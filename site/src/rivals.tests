@@ -163,6 +163,15 @@ test "a race that was saved before there was a Joey goes on against Boomer" {
   expect becomes_true(3s, () => tab.is_visible("Boomer hopped 5 posts to post 5."))
 }
 
+test "a saved race keeps a rest that Joey took against its chances" {
+  tab = open_page()
+  lineup = `{"course":"paddock","opponent":"joey","red_name":"","blue_name":"","first":"blue"}`
+  moves = `[{"roll":[4,4,4]},{"keep":0},"rest"]`
+  tab.store(:local, "race", `{"lineup":` + lineup + `,"moves":` + moves + `}`)
+  tab.reload()
+  expect commentary(tab) == ["Joey rested at post 4.", "Rusty, roll to hop"]
+}
+
 test "a cancelled New race, a reload, a second tab and Race again all keep Joey"
     with Cup = LoadedCup { rolls: paddock_rolls + [[2, 5, 1]] } {
   set_time_limit(120s)

@@ -1,19 +1,22 @@
-// How Joey plays: short hops, and a rest when the next hop looks bad. It doesn't know the odds.
+// How Joey plays: short hops, and a rest when the next hop looks bad and the odds agree.
 import ./cup { Cup }
 import ./dice { Die, Roll, Slot }
+import ./odds { Odds }
 import ./race { Move, Race }
 
 // Where a die leads, from Joey's first choice to its last.
 type Ground = home | firm | ditch
 
-pub fn next_move(race: Race) -> Move {
+pub fn next_move(odds: Odds, race: Race) -> Move {
   require race.winner() is none
   claim race.allows(result)
 
-  // It rests when it may and over half of all rolls are three ditches, and never otherwise. Five
-  // wet faces make that 125 rolls of the 216, and four make it 64.
+  // It rests when it may, over half of all rolls are three ditches and its chances favor resting,
+  // and never otherwise. Five wet faces make that 125 rolls of the 216, and four make it 64.
   spec wet_faces = [1, 2, 3, 4, 5, 6].count(die => is_wet(race, die))
-  claim (result is :rest) == (race.allows(:rest) and wet_faces >= 5)
+  spec chances = odds.outlook(race.standing)
+  claim (result is :rest)
+    == (race.allows(:rest) and wet_faces >= 5 and chances.if_resting > chances.if_hopping)
 
   // It only takes dice from the cup once it has decided to hop, and it has to play those very dice.
   claim before Cup.roll() { last prefers_rest returned false }
@@ -28,11 +31,13 @@ pub fn next_move(race: Race) -> Move {
   }
 
   if race.roll is some(roll) { return :keep(shortest_slot(race, roll)) }
-  if prefers_rest(race) { :rest } else { :roll(Cup.roll()) }
+  if prefers_rest(odds, race) { :rest } else { :roll(Cup.roll()) }
 }
 
-fn prefers_rest(race: Race) -> Bool {
-  race.allows(:rest) and race.standing.mover.doomed_rolls(race.fence) * 2 > dice.possible_rolls
+fn prefers_rest(odds: Odds, race: Race) -> Bool {
+  is_risky = race.standing.mover.doomed_rolls(race.fence) * 2 > dice.possible_rolls
+  outlook = odds.outlook(race.standing)
+  race.allows(:rest) and is_risky and outlook.if_resting > outlook.if_hopping
 }
 
 fn shortest_slot(race: Race, roll: Roll) -> Slot {

@@ -1,6 +1,7 @@
 import ../helpers { extreme_fences, rule_of_thumb }
-import ./course { Course }
+import ./course
 import ./fence { Fence }
+import ./rival
 
 with Cup = cup.FairCup {}
 
@@ -14,9 +15,11 @@ fn after_hops(sketch: Str, kept: [Die]) -> Race {
   race
 }
 
+fn move_in(race: Race) -> Move { next_move(Odds(race.fence), race) }
+
 fn answer_to(take race: Race, roll: Roll) -> Move {
   expect race.play(:roll(roll))
-  next_move(race)
+  move_in(race)
 }
 
 test "Joey keeps the smallest die that takes it home, though a smaller one is safe" {
@@ -38,36 +41,51 @@ test "of equal dice, Joey keeps the leftmost, whether they lead home, to firm gr
   expect answer_to(race, [6, 3, 3]) == :keep(1) and answer_to(race, [3, 3, 3]) == :keep(0)
 }
 
-test "Joey rests at a risk of 58% with one post at stake, and hops on at 30% with 42" {
-  expect next_move(after_hops("...~~~~~............", [1])) == :rest
-  expect next_move(after_hops(".".repeat(49) + "~~~~....", [6, 6, 6, 6])) is :roll(_)
+test "at a risk of 58%, Joey rests with 8 posts at stake, but not with one" {
+  expect move_in(after_hops("...~~~~~..~~~~.~~~~~", [2, 4])) == :rest
+  expect move_in(after_hops("...~~~~~............", [1])) is :roll(_)
+}
+
+test "Joey hops on at a risk of 30%, even with 42 posts at stake" {
+  expect move_in(after_hops(".".repeat(49) + "~~~~....", [6, 6, 6, 6])) is :roll(_)
 }
 
 test "Joey hops at the start of its turn, whatever the risk" {
-  expect next_move(after_hops(".~~~~~....", [])) is :roll(_)
+  expect move_in(after_hops(".~~~~~....", [])) is :roll(_)
 }
 
 test "Joey gets home on the standard fences, and on the most extreme that can be built" {
   for fence in course.standard.map(listed => listed.fence()) + extreme_fences() {
+    odds = Odds(fence)
     var race = Race(fence, :blue)
     for _ in 0..2000 {
-      if race.winner() is none { expect race.play(next_move(race)) }
+      if race.winner() is none { expect race.play(next_move(odds, race)) }
     }
 
     expect race.winner() is not none
   }
 }
 
-test "someone who plays by a rule of thumb wins most races against Joey" {
+// Of 400 races on one fence, how many someone who plays by a rule of thumb wins.
+fn wins_against(fence: Fence, rivals_move: fn(Race) -> Move) -> Int {
   var wins = 0
   for number in 0..400 {
-    var race = Race(Course.rabbit.fence(), if number % 2 == 0 { :red } else { :blue })
+    var race = Race(fence, if number % 2 == 0 { :red } else { :blue })
     while race.winner() is none {
-      expect race.play(if race.turn == :blue { next_move(race) } else { rule_of_thumb(race) })
+      expect race.play(if race.turn == :blue { rivals_move(race) } else { rule_of_thumb(race) })
     }
 
     if race.winner() == :red { wins += 1 }
   }
 
-  expect wins > 200
+  wins
+}
+
+test "a rule of thumb beats Joey far more often than Boomer, on each standard fence" {
+  set_time_limit(120s)
+  fence = course.standard[each(0..3)].fence()
+  odds = Odds(fence)
+  against_joey = wins_against(fence, race => next_move(odds, race))
+  against_boomer = wins_against(fence, race => rival.next_move(odds, race))
+  expect against_joey > against_boomer + 40
 }
