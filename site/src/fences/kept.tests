@@ -1,6 +1,8 @@
 // Saving and deleting a fence while another tab changes the list.
+import json
 import test_tabs { BrowserTab, css }
 import ../helpers { creek, ditches_in_editor, open_list, own_fences, save_as }
+import ../rules/design { Design }
 
 with test_tabs
 
@@ -66,4 +68,70 @@ test "a yes doesn't delete a fence that took the name while the question was sho
 
   for target in ["Delete Creek", "Delete"] { first.click(target) }
   expect own_fences(first) == ["Old Creek 20 posts"] and not first.is_visible(nothing_deleted)
+}
+
+// What another tab may have made of the list. Creek is gone, or has one of these names and layouts.
+// The other fences, which fill the list or don't, have the layout that Creek had.
+fn later_lists() -> List<List<Design>> {
+  var switched = creek().fence
+  switched.switch(1)
+
+  var lists = List<List<Design>>()
+  for count in [2, 12] {
+    others = List.filled_by(count, at => Design { ..creek(), name: "Other {at}" })
+    lists.push(others)
+    for name in ["Creek", "CREEK", "River"] {
+      for fence in [creek().fence, switched, creek().fence.with_finish(21)] {
+        var list = others
+        list[1] = Design { name, fence }
+        lists.push(list)
+      }
+    }
+  }
+
+  lists
+}
+
+fn open_then_change(tab: BrowserTab, button: Str, later: List<Design>) {
+  tab.store(:local, "fences", json.encode([creek()]))
+  tab.click(button)
+  tab.store(:local, "fences", json.encode(later))
+}
+
+fn in_browser(tab: BrowserTab) -> List<Design> {
+  json.decode<List<Design>>(tab.stored(:local, "fences") else panic("the list was saved"))
+}
+
+test "whatever another tab has done, Save replaces only the fence as it was opened" {
+  set_time_limit(240s)
+  mine = Design { name: each("Creek", "Brook"), fence: creek().fence.with_finish(30) }
+  tab = open_list([])
+  for later in later_lists() {
+    open_then_change(tab, "Edit Creek", later)
+    tab.type("Posts", "30")
+    save_as(tab, mine.name)
+
+    is_taken = later.any(other => other.name.lower_ascii() == mine.name.lower_ascii())
+    if later.has(creek()) {
+      expect in_browser(tab) == later.map(other => if other == creek() { mine } else { other })
+    } else if later.size < 12 and not is_taken {
+      expect in_browser(tab) == later + [mine]
+    } else {
+      expect in_browser(tab) == later
+      why = if later.size == 12 { "You already have 12 fences" } else { "already has that name" }
+      expect tab.has_text(css(".editor [role=alert]"), why)
+      tab.click(css(".editor button", text: "Cancel"))
+    }
+  }
+}
+
+test "whatever another tab has done, Delete removes only the fence as it was asked about" {
+  set_time_limit(240s)
+  tab = open_list([])
+  for later in later_lists() {
+    open_then_change(tab, "Delete Creek", later)
+    tab.click("Delete")
+    expect in_browser(tab) == later.filter(other => other != creek())
+    expect tab.is_visible(nothing_deleted) == not later.has(creek())
+  }
 }
