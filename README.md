@@ -47,6 +47,7 @@ These must always hold:
 - On any fence that can be raced, however it arrived, a kangaroo can get home from every post where it can rest.
 - A race's fence never changes once it has begun.
 - A shared link gives back exactly the fence and name that were shared.
+- Saving or deleting never destroys a kept fence other than the one that you opened, as it was then.
 
 **Building.** In **New race**, **Build a fence** opens the editor on 40 bare posts, **Copy** on a copy of any listed fence, and **Edit** on one of your own.
 
@@ -58,7 +59,8 @@ These must always hold:
 **Keeping.** Up to twelve fences are kept, the same in every tab, and listed after the standard three, oldest first. An edited one keeps its place.
 
 - A name has 1 to 24 characters (Unicode's code points) after trimming, and differs from every other listed name, ignoring case.
-- If a fence is refused, or the browser can't save it, the editor says why and keeps the layout. If another tab has deleted or renamed the fence that you're editing, yours is saved as a new one.
+- If a fence is refused, or the browser can't save it, the editor says why and keeps the layout.
+- **Save** replaces a kept fence, and **Delete** removes one, only if it has the same name and layout as when you pressed **Edit** or **Delete**. If another tab has changed or deleted it since, yours is saved as a new fence, with the usual refusals for a taken name or a full list, and **Delete** removes nothing and says why.
 - A race, its chart and **Race again** keep the fence and name that it began with, whatever happens to the list. **New race** offers only what's listed now.
 - A saved fence that breaks these rules is left out, and a saved race on one can't be read.
 
@@ -84,8 +86,9 @@ Three limits apply to all of this. No proof says what's drawn, or which button d
 - The part of a link after the `?` reads back as exactly the fence and name that it was written from, and never as a layout that breaks the rules. Putting it in an address and taking it out again are only tested.
 - Switching a post changes that post alone, and a new length keeps just the ditches before the new finish. Which lengths the editor applies while you type is only tested.
 - The list never has more than twelve fences, or two of one name. It takes a fence just when the layout and the name are allowed and there's room. Counting a name's characters, and telling that two names are the same, are only tested.
-- Saving an edit, or deleting, changes only the fence of that name, and a new fence changes no other. The rest stay in order. It isn't proved that the name still belongs to the fence that you opened, and with two tabs it may not (see REVIEWS.md).
-- **Delete** only goes ahead after a yes. That it removes the fence that it asked about is only tested.
+- Saving an edit replaces, and deleting removes, just the fence that has both the name and the layout that are asked for. If there's none, the edit counts as a new fence and the deletion is refused. A new fence changes no other, and the rest stay in order.
+- Both read the browser's list afresh, and what they write back has every other fence that they read. That they ask for the fence as it was when you pressed **Edit** or **Delete** is only tested.
+- **Delete** only goes ahead after a yes.
 
 **The rivals:**
 
@@ -128,7 +131,7 @@ The race also changes when a save is loaded, and that the right save is loaded, 
 - That the dice are fair, that the ditch risk is right, that luck and judgment add up to the result, and the line that shows the chance move by move.
 - That on each standard fence more spring means more risk on average, and going first wins under 56% of races.
 - The editor: its controls and messages, that its chance is for the layout that's showing, that Cancel changes nothing, and that a surprise is found at every length.
-- That kept fences reach the browser and the other tabs, that a broken one is left out, and that a garbled link is refused.
+- That kept fences reach the browser and the other tabs, that a broken one is left out, and that a garbled link is refused. **Save** and **Delete** are tried after another tab has changed the fence's name or layout, deleted it or filled the list.
 - How moves fit together: that a rival takes its turns, that every legal move has its button, that each button and key makes the right choice and a held key makes no more, where the focus goes, and that a move in the air isn't acted out in a new race.
 - That a save reaches the browser, reads back from its text, and is loaded when the page opens. Two tabs that get random keys and reloads stay on one race against one opponent, lose no move and waste no roll.
 - What the page says and draws, including the chart, and fitting a phone, with **Start** and **Cancel** in view and the focus clear of them. A whole race of random keys and reloads against each opponent is compared with a plain model, move by move and bar by bar. The sounds are only tested to play without an error.

@@ -90,5 +90,6 @@ pub fn why_refused(refusal: Refusal) -> Text {
     :name_taken => "Another fence already has that name."
     :full => "You already have {shelf.most_kept} fences, which is all that can be kept."
     :not_stored => "This browser couldn't save that. Its storage may be full or turned off."
+    :changed_elsewhere => "That fence was changed in another tab, so nothing was deleted."
   }
 }

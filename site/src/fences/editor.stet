@@ -2,7 +2,7 @@
 import icons { Icon }
 import unicode
 import worker
-import ../rules/design { Length }
+import ../rules/design { Design, Length }
 import ../rules/fence { Fence, Post }
 import ../rules/shelf { Refusal }
 import ../rules/surprise
@@ -12,8 +12,8 @@ import ./first_chance { FirstChance }
 import ./kept
 import ./post_grid { PostGrid }
 
-// What the editor opens on. `replacing` names the kept fence that's being edited, if any.
-pub data Draft { name: Text = "", fence: Fence = Fence(".".repeat(40)), replacing: Text? = none }
+// What the editor opens on. `replacing` is the kept fence that's being edited, as it was then.
+pub data Draft { name: Text = "", fence: Fence = Fence(".".repeat(40)), replacing: Design? = none }
 
 // `on.save` is given the name that the fence was kept under.
 pub view Editor(draft: Draft, on.save: Text, on.cancel) {

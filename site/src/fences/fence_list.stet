@@ -12,12 +12,12 @@ import ./kept
 pub view FenceList(picked: Course, on.pick: Text, on.open: Draft, on.share: Design) {
   var refusal: Refusal? = none
 
-  action ask_to_delete(name: Text) {
+  action ask_to_delete(asked: Design) {
     skip if running
 
     @refusal = none
-    if await dialog.confirm("Delete {name}?", accept: "Delete", is_destructive: true) {
-      kept.delete(name) catch why { @refusal = why }
+    if await dialog.confirm("Delete {asked.name}?", accept: "Delete", is_destructive: true) {
+      kept.delete(asked) catch why { @refusal = why }
     }
   }
 
@@ -42,12 +42,20 @@ pub view FenceList(picked: Course, on.pick: Text, on.open: Draft, on.share: Desi
           listed={listed}
           on.open={on.open(value)}
           on.share={on.share(value)}
-          on.delete={ask_to_delete(listed.title())}
+          on.delete={ask_to_delete(value)}
         />
       </div>
     }
     if @refusal is some(why) {
-      <p class="danger" role="alert">{words.why_refused(why)}</p>
+      // Below a long list, this would be out of sight.
+      <p
+        id="not-deleted"
+        class="danger"
+        role="alert"
+        on.mount={Window.scroll_into_view("not-deleted")}
+      >
+        {words.why_refused(why)}
+      </p>
     }
     <button type="button" on.click={on.open(Draft {})}>
       <Icon name={icons.plus}/>"Build a fence"
@@ -55,16 +63,16 @@ pub view FenceList(picked: Course, on.pick: Text, on.open: Draft, on.share: Desi
   </fieldset>
 }
 
-view Actions(listed: Course, on.open: Draft, on.share: Design, on.delete) {
+view Actions(listed: Course, on.open: Draft, on.share: Design, on.delete: Design) {
   name = listed.title()
   fence = listed.fence()
 
   <div class="actions">
     <Action verb="Copy" name={name} on.press={on.open(Draft { fence })}/>
     if listed is :own(built) {
-      <Action verb="Edit" name={name} on.press={on.open(Draft { name, fence, replacing: name })}/>
+      <Action verb="Edit" name={name} on.press={on.open(Draft { name, fence, replacing: built })}/>
       <Action verb="Share" name={name} on.press={on.share(built)}/>
-      <Action verb="Delete" name={name} on.press={on.delete()}/>
+      <Action verb="Delete" name={name} on.press={on.delete(built)}/>
     }
   </div>
 }

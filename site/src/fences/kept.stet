@@ -1,6 +1,7 @@
 // The kept fences, as the browser has them for every tab.
 import storage
 import ../rules/course { Course }
+import ../rules/design { Design }
 import ../rules/fence { Fence }
 import ../rules/shelf { Refusal, Shelf }
 
@@ -12,16 +13,29 @@ live other_tabs = storage.watch(key, on.outside_change: catch_up())
 
 pub live listed = course.standard + @own.designs.map(built => Course.own(built))
 
-pub fn save(name: Str, fence: Fence, replacing: Text?) {
+pub fn save(name: Str, fence: Fence, replacing: Design?) {
+  claim before store(changed) {
+    last stored returned was and loses_only(replacing, was, changed)
+  }
+
   var changed = stored()
   changed.keep(name, fence, replacing)
   store(changed)
 }
 
-pub fn delete(name: Str) {
+pub fn delete(unwanted: Design) {
+  claim before store(changed) {
+    last stored returned was and loses_only(unwanted, was, changed)
+  }
+
   var changed = stored()
-  changed.remove(name)
+  changed.remove(unwanted)
   store(changed)
+}
+
+// Every other fence is still there, with its name and its layout.
+spec fn loses_only(opened: Design?, was: Shelf, now: Shelf) -> Bool {
+  every built in was.designs { opened == built or now.designs.has(built) }
 }
 
 fn store(changed: Shelf) {

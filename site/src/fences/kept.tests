@@ -1,6 +1,6 @@
 // Saving and deleting a fence while another tab changes the list.
 import json
-import test_tabs { BrowserTab, css }
+import test_tabs { BrowserTab, css, wait }
 import ../helpers { creek, ditches_in_editor, open_list, own_fences, save_as }
 import ../rules/design { Design }
 
@@ -134,4 +134,17 @@ test "whatever another tab has done, Delete removes only the fence as it was ask
     expect in_browser(tab) == later.filter(other => other != creek())
     expect tab.is_visible(nothing_deleted) == not later.has(creek())
   }
+}
+
+test "the reason that nothing was deleted is in view, however far down the list goes" {
+  set_time_limit(120s)
+  others = List.filled_by(11, at => Design { ..creek(), name: "Other {at}" })
+  tab = open_list([creek()] + others)
+  tab.resize(320, 640)
+  tab.click("Delete Creek")
+  tab.store(:local, "fences", json.encode(others))
+  tab.click("Delete")
+  wait(100ms)
+  reason = tab.bounding_box(css(".new-race [role=alert]"))
+  expect reason.y >= 0.0 and reason.y + reason.height <= tab.bounding_box(css(".new-race footer")).y
 }

@@ -2,6 +2,8 @@ import ../helpers { broken_fences, saved_fence }
 
 fn bare(length: Int) -> Fence { Fence(".".repeat(length)) }
 
+fn named(name: Text) -> Design { Design { name, fence: bare(20) } }
+
 fn shelf_of(names: [Text]) -> Shelf {
   var shelf = Shelf.read("[]")
   for name in names { shelf.keep(name, bare(20), none) }
@@ -15,7 +17,7 @@ test "a name is trimmed, and differs from every other listed one in more than ca
   var shelf = shelf_of([" Creek\u{a0}", "Étang"])
   taken = each(" creek ", "RABBIT FENCE", "éTANG", "E\u{301}tang")
   expect shelf.keep(taken, bare(20), none) fails :name_taken
-  expect shelf.keep("creek", bare(20), "Étang") fails :name_taken
+  expect shelf.keep("creek", bare(20), named("Étang")) fails :name_taken
   expect shelf.keep("  ", bare(20), none) fails :bad_name
   expect shelf.keep("Short", bare(19), none) fails :bad_layout
   expect names_on(shelf) == ["Creek", "Étang"]
@@ -24,10 +26,10 @@ test "a name is trimmed, and differs from every other listed one in more than ca
 test "a thirteenth is refused, but one of twelve can be changed in its place" {
   var shelf = shelf_of(List.filled_by(12, at => "Fence {at}"))
   expect shelf.keep("One more", bare(20), none) fails :full
-  expect shelf.keep("One more", bare(20), "Deleted elsewhere") fails :full
+  expect shelf.keep("One more", bare(20), named("Deleted elsewhere")) fails :full
 
   name = each("Fence 4", "FENCE 4", "Renamed")
-  shelf.keep(name, bare(30), "Fence 4")
+  shelf.keep(name, bare(30), named("Fence 4"))
   expect shelf.designs.size == 12 and shelf.designs[4] == Design { name, fence: bare(30) }
   expect Shelf.read(shelf.text()) == shelf
 }
