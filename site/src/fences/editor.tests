@@ -103,6 +103,50 @@ test "shortening drops the ditches at or past the finish, and lengthening adds f
   expect tab.count(css(".posts button")) == 44
 }
 
+test "correcting a length loses no ditch, and a surprise forgets the hidden ones" {
+  set_time_limit(120s)
+  tab = open_list([])
+  tab.click("Copy Dingo Fence")
+  dingo = ditches_in_editor(tab)
+  tab.type("Posts", "200")
+  for key in ["backspace", "backspace", "backspace", "1", "0", "0"] { tab.press(key) }
+  expect tab.value("Posts") == "100" and tab.count(css(".posts [aria-pressed=true]")) == 55
+  tab.type("Posts", "30")
+  expect tab.count(css(".posts [aria-pressed=true]")) == 17
+  tab.type("Posts", "100")
+  expect ditches_in_editor(tab) == dingo
+
+  tab.type("Posts", "30")
+  tab.click("Surprise me")
+  wait(100ms)
+  surprising = ditches_in_editor(tab)
+  tab.type("Posts", "100")
+  expect not dingo.starts_with(surprising) and ditches_in_editor(tab) == surprising
+  expect tab.count(css(".posts button")) == 99
+}
+
+test "hidden ditches aren't marked as too wide or saved, and don't outlast the editor" {
+  set_time_limit(120s)
+  showing = "3 6 8 9 10 12 13 14 15 17 18 20 23 24 25 26 27"
+  tab = open_list([])
+  tab.click("Copy Home Paddock")
+  tab.type("Posts", "28")
+  switch_posts(tab, [24, 25])
+  expect tab.is_enabled("Save") and tab.count(css(".too-wide")) == 0
+  tab.type("Posts", "45")
+  expect ditches_in_editor(tab) == "{showing} 28 29 31 32 33 34 36"
+  expect verdict(tab).starts_with("The ditch at posts 23–29 is too wide.")
+  expect tab.is_disabled("Save")
+
+  tab.type("Posts", "28")
+  save_as(tab, "Short")
+  tab.click("Share Short")
+  expect tab.value("Link").ends_with("?fence=28,3,6,8-10,12-15,17-18,20,23-27&name=Short")
+  for target in ["Close", "Edit Short"] { tab.click(target) }
+  tab.type("Posts", "45")
+  expect ditches_in_editor(tab) == showing and tab.count(css(".posts button")) == 44
+}
+
 test "a length that isn't allowed can't be saved, and typing it loses no ditch" {
   set_time_limit(120s)
   tab = open_list([])
