@@ -1,3 +1,4 @@
+import random
 import test_tabs { BrowserTab, css, open_blank_tab, wait }
 import ../helpers {
   creek, ditches_in_editor, open_list, open_page, own_fences, save_as, switch_posts,
@@ -145,6 +146,44 @@ test "hidden ditches aren't marked as too wide or saved, and don't outlast the e
   for target in ["Close", "Edit Short"] { tab.click(target) }
   tab.type("Posts", "45")
   expect ditches_in_editor(tab) == showing and tab.count(css(".posts button")) == 44
+}
+
+fn ditch_posts(tab: BrowserTab) -> List<Int> {
+  tab.texts(css(".posts [aria-pressed=true]")).map(post => post.to_int() else panic("it's a post"))
+}
+
+test "whatever is typed in Posts, only a switch or a surprise changes which posts are ditches" {
+  set_time_limit(240s)
+  tab = open_list([])
+  tab.click(each("Copy Home Paddock", "Copy Dingo Fence"))
+  var ditches = ditch_posts(tab), generator = random.new(1)
+  for _ in 0..80 {
+    match generator.below(12) {
+      0..=3 => tab.type("Posts", "{generator.below(110)}")
+      4 | 5 => tab.press_in("Posts", "backspace")
+      6 | 7 => tab.press_in("Posts", "{generator.below(10)}")
+      8 => if tab.is_enabled("Surprise me") {
+        tab.click("Surprise me")
+        wait(100ms)
+        ditches = ditch_posts(tab)
+      }
+      else => {
+        post = 1 + generator.below(tab.count(css(".posts button")))
+        switch_posts(tab, [post])
+        if ditches.has(post) { ditches.retain(other => other != post) } else { ditches.push(post) }
+      }
+    }
+
+    finish = tab.count(css(".posts button")) + 1
+    showing = ditches.filter(post => post < finish).sorted()
+    expect ditch_posts(tab) == showing
+
+    typed = tab.value("Posts").to_int() else 0
+    is_too_wide = showing.any(post => [1, 2, 3, 4, 5].all(gap => showing.has(post + gap)))
+    expect (finish == typed) == (20 <= typed <= 100)
+    expect (tab.count(css(".too-wide")) > 0) == is_too_wide
+    expect tab.is_enabled("Save") == (finish == typed and not is_too_wide)
+  }
 }
 
 test "a length that isn't allowed can't be saved, and typing it loses no ditch" {
