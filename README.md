@@ -48,12 +48,14 @@ These must always hold:
 - A race's fence never changes once it has begun.
 - A shared link gives back exactly the fence and name that were shared.
 - Saving or deleting never destroys a kept fence other than the one that you opened, as it was then.
+- Nothing that you type in **Posts** loses a ditch while the editor is open.
 
 **Building.** In **New race**, **Build a fence** opens the editor on 40 bare posts, **Copy** on a copy of any listed fence, and **Edit** on one of your own.
 
-- A fence has 20 to 100 posts, and any but the start and the finish can be a ditch. Lengthening adds firm ground, and shortening drops the ditches at or past the new finish.
+- A fence has 20 to 100 posts, and any but the start and the finish can be a ditch.
+- Shortening only hides the ditches at or past the finish, and lengthening brings them back. Posts that the layout never had are firm. The marks for wide ditches, the chance and **Save** use only what's showing, and nothing hidden outlasts the editor.
 - A ditch is five posts wide at most. A wider one is marked and named, and the fence can't be saved until it's mended.
-- The editor says how often going first wins, for the layout that's showing and no other. **Surprise me** lays out a random fence of the same length on which that's under 60%.
+- The editor says how often going first wins, for the layout that's showing and no other. **Surprise me** lays out a random fence of the same length on which that's under 60%. That replaces the whole layout, hidden ditches too.
 - Cancel changes nothing, and nothing in the editor makes a move or uses the race's dice. If it's a rival's turn, the rival plays on behind it, as it does behind **New race**.
 
 **Keeping.** Up to twelve fences are kept, the same in every tab, and listed after the standard three, oldest first. An edited one keeps its place.
@@ -84,7 +86,7 @@ Three limits apply to all of this. No proof says what's drawn, or which button d
 - A standard fence's ditches are where its sketch in rules/course.stet puts them.
 - No move changes a race's fence or its name, and a loaded race is on the fence that was saved with it.
 - The part of a link after the `?` reads back as exactly the fence and name that it was written from, and never as a layout that breaks the rules. Putting it in an address and taking it out again are only tested.
-- Switching a post changes that post alone, and a new length keeps just the ditches before the new finish. Which lengths the editor applies while you type is only tested.
+- Switching a post changes that post alone. Moving the finish to a typed length leaves the editor's layout as it was, hidden ditches too, and a layout that's cut to a length has just its ditches before that finish. Which length shows while you type, and that it's the cut layout that's drawn and saved, are only tested.
 - The list never has more than twelve fences, or two of one name. It takes a fence just when the layout and the name are allowed and there's room. Counting a name's characters, and telling that two names are the same, are only tested.
 - Saving an edit replaces, and deleting removes, just the fence that has both the name and the layout that are asked for. If there's none, the edit counts as a new fence and the deletion is refused. A new fence changes no other, and the rest stay in order.
 - Both read the browser's list afresh, and what they write back has every other fence that they read. That they ask for the fence as it was when you pressed **Edit** or **Delete** is only tested.
@@ -130,7 +132,7 @@ The race also changes when a save is loaded, and that the right save is loaded, 
 - That **New race** starts the race against the opponent that's picked, that each rival has its own name, and that an old save loads against Boomer.
 - That the dice are fair, that the ditch risk is right, that luck and judgment add up to the result, and the line that shows the chance move by move.
 - That on each standard fence more spring means more risk on average, and going first wins under 56% of races.
-- The editor: its controls and messages, that its chance is for the layout that's showing, that Cancel changes nothing, and that a surprise is found at every length.
+- The editor: its controls and messages, that its chance is for the layout that's showing, that Cancel changes nothing, and that a surprise is found at every length. Random keys in **Posts**, switches and surprises are compared with a plain set of ditches.
 - That kept fences reach the browser and the other tabs, that a broken one is left out, and that a garbled link is refused. **Save** and **Delete** are tried after another tab has changed the fence's name or layout, deleted it or filled the list.
 - How moves fit together: that a rival takes its turns, that every legal move has its button, that each button and key makes the right choice and a held key makes no more, where the focus goes, and that a move in the air isn't acted out in a new race.
 - That a save reaches the browser, reads back from its text, and is loaded when the page opens. Two tabs that get random keys and reloads stay on one race against one opponent, lose no move and waste no roll.

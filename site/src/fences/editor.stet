@@ -18,46 +18,55 @@ pub data Draft { name: Text = "", fence: Fence = Fence(".".repeat(40)), replacin
 // `on.save` is given the name that the fence was kept under.
 pub view Editor(draft: Draft, on.save: Text, on.cancel) {
   var name = draft.name
-  var fence = draft.fence
   var typed_length = "{draft.fence.finish()}"
   var refusal: Refusal? = none
 
-  // The fence as it was, if the last thing to change it was a digit of its length.
-  var before_last_digit: Fence? = none
+  // The layout is as long as any fence can be, and the finish only says how much of it shows.
+  var layout = draft.fence.with_finish(design.most_posts)
+  var finish = draft.fence.finish()
 
+  // The finish as it was, if the last change was a digit of the length.
+  var before_last_digit: Post? = none
+
+  live fence = @layout.with_finish(@finish)
   live length = read_length(@typed_length)
   live is_allowed = @length is not none and design.is_allowed(@fence)
 
   fn type_length(typed: Text) {
     lay_out_surprise.stop()
+    move_finish(typed)
+  }
 
-    // Someone who mistypes 250 didn't mean to cut the fence to 25 on the way.
-    if @before_last_digit.take() is some(uncut) and typed.starts_with(@typed_length) {
-      @fence = uncut
+  fn move_finish(typed: Text) {
+    claim @layout == old @layout
+
+    // A refused length such as 250 goes on showing what was there, and not 25 posts.
+    if @before_last_digit.take() is some(earlier) and typed.starts_with(@typed_length) {
+      @finish = earlier
     }
 
     @typed_length = typed
-    finish = @length else return
-    @before_last_digit = @fence
-    @fence = @fence.with_finish(finish)
+    posts = @length else return
+    @before_last_digit = @finish
+    @finish = posts
   }
 
   fn switch(post: Post) {
     lay_out_surprise.stop()
     @before_last_digit = none
-    @fence.switch(post)
+    @layout.switch(post)
   }
 
   // An edit stops this, so that a late surprise can't undo it.
   action lay_out_surprise() {
     restart if running
 
-    finish = @length else return
+    posts = @length else return
     seed = Random.below(1_000_000_000)
 
     // If no worker can be loaded, the page does the work itself.
-    @fence =
-      await worker.run(() => surprise.lay_out(finish, seed)) else surprise.lay_out(finish, seed)
+    found = await worker.run(() => surprise.lay_out(posts, seed)) else surprise.lay_out(posts, seed)
+    @layout = found.with_finish(design.most_posts)
     @before_last_digit = none
   }
 

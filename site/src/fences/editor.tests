@@ -90,18 +90,28 @@ test "on a bare fence going first always wins, and it can be saved" {
   expect own_fences(tab) == ["Bare 20 posts"]
 }
 
-test "shortening drops the ditches at or past the finish, and lengthening adds firm ground" {
+test "shortening hides the ditches at or past the finish, and lengthening brings them back" {
   set_time_limit(120s)
   tab = open_list([])
   tab.click("Copy Home Paddock")
   wait(100ms)
   expect verdict(tab) == "Going first wins 55.2%"
-  for length in ["28", "45"] {
-    tab.type("Posts", length)
-    expect ditches_in_editor(tab) == "3 6 8 9 10 12 13 14 15 17 18 20 23 26 27"
-  }
-
+  before_28 = "3 6 8 9 10 12 13 14 15 17 18 20 23 26 27"
+  tab.type("Posts", "28")
+  expect ditches_in_editor(tab) == before_28
+  tab.type("Posts", "45")
+  expect ditches_in_editor(tab) == "{before_28} 28 29 31 32 33 34 36"
   expect tab.count(css(".posts button")) == 44
+}
+
+test "the chance leaves out the hidden ditches" {
+  set_time_limit(120s)
+  tab = edit_creek()
+  tab.type("Posts", "30")
+  switch_posts(tab, [20, 21, 22, 25])
+  tab.type("Posts", "20")
+  wait(100ms)
+  expect verdict(tab) == "Going first wins 55.6%"
 }
 
 test "correcting a length loses no ditch, and a surprise forgets the hidden ones" {
