@@ -1,0 +1,154 @@
+#!/usr/bin/env python3
+"""Looks at the built page's pixels with forced colors on, which a Stet test can't turn on."""
+import fcntl
+import functools
+import http.server
+import json
+import os
+import shutil
+import signal
+import subprocess
+import tempfile
+import threading
+import time
+
+
+class Tab:
+    """A tab of a headless Chromium, driven through its DevTools pipe."""
+
+    def __init__(self, profile):
+        program = os.environ.get("CHROME_PATH") or shutil.which("chromium") or "google-chrome"
+        (its_input, commands), (replies, its_output) = os.pipe(), os.pipe()
+
+        # Chromium reads descriptor 3 and writes 4.
+        def connect():
+            ends = [fcntl.fcntl(end, fcntl.F_DUPFD, 5) for end in (its_input, its_output)]
+            os.dup2(ends[0], 3)
+            os.dup2(ends[1], 4)
+
+        flags = ["--headless", "--no-sandbox", "--remote-debugging-pipe", "--window-size=1200,2400"]
+        self.process = subprocess.Popen(
+            [program, *flags, f"--user-data-dir={profile}"],
+            preexec_fn=connect, close_fds=False, stderr=subprocess.DEVNULL)
+        os.close(its_input)
+        os.close(its_output)
+        self.commands, self.replies = commands, replies
+        self.unread, self.count, self.session = b"", 0, {}
+        target = self.send("Target.createTarget", url="about:blank")
+        self.session = self.send("Target.attachToTarget", flatten=True, **target)
+
+    def send(self, method, **params):
+        self.count += 1
+        command = {"id": self.count, "method": method, "params": params, **self.session}
+        os.write(self.commands, json.dumps(command).encode() + b"\0")
+        while True:
+            while b"\0" not in self.unread:
+                more = os.read(self.replies, 1 << 20)
+                assert more, "Chromium has gone"
+                self.unread += more
+            text, self.unread = self.unread.split(b"\0", 1)
+            reply = json.loads(text)
+            if reply.get("id") == self.count:
+                assert "result" in reply, reply
+                return reply["result"]
+
+    def run(self, code):
+        reply = self.send("Runtime.evaluate", expression=code, awaitPromise=True, returnByValue=True)
+        assert "exceptionDetails" not in reply, reply
+        return reply["result"].get("value")
+
+    def wait_for(self, selector):
+        while not self.run(f"document.querySelector({json.dumps(selector)}) != null"):
+            time.sleep(0.05)
+
+    def set_colors(self, scheme, forced):
+        media = {"prefers-color-scheme": scheme, "forced-colors": forced, "prefers-reduced-motion": "reduce"}
+        self.send("Emulation.setEmulatedMedia", features=[{"name": k, "value": v} for k, v in media.items()])
+
+    def open_race(self, moves):
+        lineup = {"course": "rabbit", "opponent": "friend", "red_name": "", "blue_name": "", "first": "red"}
+        self.send("Page.navigate", url=os.environ["URL"] + "/icon.svg")
+        self.wait_for("svg:root")
+        self.run(f"localStorage.race = {json.dumps(json.dumps({'lineup': lineup, 'moves': moves}))}")
+        self.send("Page.navigate", url=os.environ["URL"])
+        self.wait_for(".board")
+
+    def pictures(self, selector):
+        """What's on the screen in each matching element's box, as rows of [red, green, blue]."""
+        png = self.send("Page.captureScreenshot")["data"]
+        return self.run("""(async (png, selector) => {
+          const image = await createImageBitmap(new Blob([Uint8Array.from(atob(png), c => c.charCodeAt(0))]))
+          const screen = new OffscreenCanvas(image.width, image.height).getContext("2d")
+          screen.drawImage(image, 0, 0)
+          return [...document.querySelectorAll(selector)].map(element => {
+            const box = element.getBoundingClientRect()
+            const {data, width, height} = screen.getImageData(...[box.x, box.y, box.width, box.height].map(Math.round))
+            const pixel = (x, y) => [...data.subarray(4 * (y * width + x), 4 * (y * width + x) + 3)]
+            return Array.from({length: height}, (_, y) => Array.from({length: width}, (_, x) => pixel(x, y)))
+          })
+        })""" + f"({json.dumps(png)}, {json.dumps(selector)})")
+
+    def close(self):
+        self.process.terminate()
+        self.process.wait()
+
+
+def hops(*dice):
+    return [move for die in dice for move in ({"roll": [die] * 3}, {"keep": 0})]
+
+
+WINNING_RUN = hops(6, 3, 6, 3, 6, 4, 6)
+PAPER = {"light": [255, 255, 255], "dark": [0, 0, 0]}
+
+
+def contrast(one, other):
+    """The ratio that WCAG defines, from 1 to 21. A shape needs 3."""
+    def brightness(color):
+        linear = [part / 3294 if part <= 10 else (part / 269 + 0.0521) ** 2.4 for part in color]
+        return 0.2126 * linear[0] + 0.7152 * linear[1] + 0.0722 * linear[2] + 0.05
+
+    return max(brightness(one), brightness(other)) / min(brightness(one), brightness(other))
+
+
+def inked(picture, scheme):
+    """The share of a picture that stands out from the page."""
+    pixels = [pixel for row in picture for pixel in row]
+    return sum(contrast(pixel, PAPER[scheme]) >= 3 for pixel in pixels) / len(pixels)
+
+
+def check_winning_run(tab, scheme):
+    tab.open_race(WINNING_RUN)
+    tab.wait_for(".bar")
+    for selector, count in [(".bar:not(.down)", 5), (".bar.down", 1), (".swatch", 2), (".gauge span", 2)]:
+        drawn = sum(inked(picture, scheme) > 0.5 for picture in tab.pictures(selector))
+        if drawn != count:
+            yield f"{drawn} of {selector} are drawn, and not {count}"
+
+
+class QuietHandler(http.server.SimpleHTTPRequestHandler):
+    def log_message(self, *_):
+        pass
+
+
+def main():
+    signal.signal(signal.SIGALRM, signal.default_int_handler)
+    signal.alarm(180)
+    faults = []
+    with tempfile.TemporaryDirectory(ignore_cleanup_errors=True) as profile:
+        tab = Tab(profile)
+        try:
+            handler = functools.partial(QuietHandler, directory=os.environ["SITE"])
+            server = http.server.ThreadingHTTPServer(("127.0.0.1", int(os.environ["PORT"])), handler)
+            threading.Thread(target=server.serve_forever, daemon=True).start()
+            for scheme in PAPER:
+                tab.set_colors(scheme, "active")
+                for check in [check_winning_run]:
+                    faults += [f"{scheme}: {fault}" for fault in check(tab, scheme)]
+        finally:
+            tab.close()
+    if faults:
+        raise SystemExit("\n".join(faults))
+
+
+if __name__ == "__main__":
+    main()
