@@ -4,9 +4,11 @@ import fcntl
 import functools
 import http.server
 import json
+import math
 import os
 import shutil
 import signal
+import statistics
 import subprocess
 import tempfile
 import threading
@@ -61,6 +63,11 @@ class Tab:
         while not self.run(f"document.querySelector({json.dumps(selector)}) != null"):
             time.sleep(0.05)
 
+    def click(self, selector):
+        self.wait_for(selector)
+        self.run(f"document.querySelector({json.dumps(selector)}).click()")
+        time.sleep(0.3)
+
     def set_colors(self, scheme, forced):
         media = {"prefers-color-scheme": scheme, "forced-colors": forced, "prefers-reduced-motion": "reduce"}
         self.send("Emulation.setEmulatedMedia", features=[{"name": k, "value": v} for k, v in media.items()])
@@ -98,6 +105,7 @@ def hops(*dice):
 
 
 WINNING_RUN = hops(6, 3, 6, 3, 6, 4, 6)
+BOTH_GAMBLE = hops(6, 3, 5) + ["rest"] + hops(6) + ["rest"] + hops(3, 4, 3, 4, 6, 3, 5, 5, 3, 3, 6)
 PAPER = {"light": [255, 255, 255], "dark": [0, 0, 0]}
 
 
@@ -125,6 +133,58 @@ def check_winning_run(tab, scheme):
             yield f"{drawn} of {selector} are drawn, and not {count}"
 
 
+# A shape has no words of its own, and a solid background that's neither the page's nor a dialog's.
+MARK_SHAPES = """{
+  const top = [...document.querySelectorAll("dialog[open]")].at(-1) ?? document.querySelector(".board")
+  const area = top.matches("dialog") ? top : document.querySelector("main")
+  const fill = element => getComputedStyle(element).backgroundColor
+  for (const element of document.querySelectorAll("*")) {
+    element.toggleAttribute("data-shape", area.contains(element)
+      && !element.matches("button, input, svg, svg *, details *")
+      && ![...element.childNodes].some(node => node instanceof Text && node.data.trim())
+      && fill(element).startsWith("rgb(") && fill(element) != fill(top))
+  }
+  [...document.querySelectorAll("[data-shape]")].map(element => element.className)
+}"""
+
+
+def check_every_shape(tab, scheme):
+    """Forced colors paint over backgrounds, so look for whatever is drawn by one, on each screen."""
+    tab.open_race(BOTH_GAMBLE)
+    seen = 0
+    for button in [".gamble", "header button", "[aria-label='Copy Home Paddock']"]:
+        tab.click(button)
+        tab.set_colors(scheme, "none")
+        names = tab.run(MARK_SHAPES)
+        tab.set_colors(scheme, "active")
+        seen += len(names)
+        for name, picture in zip(names, tab.pictures("[data-shape]")):
+            if inked(picture, scheme) <= 0.5:
+                yield f"a shape of class '{name}' doesn't stand out"
+    assert seen >= 16, "twelve bars, two swatches and two gauges are shapes"
+
+
+def main_color(picture):
+    return statistics.mode(tuple(pixel) for row in picture for pixel in row)
+
+
+def check_sides_and_pick(tab, scheme):
+    tab.open_race(BOTH_GAMBLE)
+    for side in ["red", "blue"]:
+        tab.click(f".gamble.side-{side}")
+        red, blue = map(main_color, tab.pictures(".swatch"))
+        if math.dist(red, blue) < 100:
+            yield "the legend's two colors are alike"
+        shapes = tab.pictures(f".side-{side} :is(.bar, .gauge span)")
+        if {main_color(picture) for picture in shapes} != {red if side == "red" else blue}:
+            yield f"{side}'s bars and gauges aren't all in its color"
+
+        left_edges = [[row[:2] for row in picture] for picture in tab.pictures(".gamble")]
+        framed = [at for at, edge in enumerate(left_edges) if inked(edge, scheme) > 0.4]
+        if framed != [0 if side == "red" else 3]:
+            yield f"with {side}'s first gamble picked, those with a frame are {framed}"
+
+
 class QuietHandler(http.server.SimpleHTTPRequestHandler):
     def log_message(self, *_):
         pass
@@ -142,12 +202,12 @@ def main():
             threading.Thread(target=server.serve_forever, daemon=True).start()
             for scheme in PAPER:
                 tab.set_colors(scheme, "active")
-                for check in [check_winning_run]:
+                for check in [check_winning_run, check_every_shape, check_sides_and_pick]:
                     faults += [f"{scheme}: {fault}" for fault in check(tab, scheme)]
         finally:
             tab.close()
     if faults:
-        raise SystemExit("\n".join(faults))
+        raise SystemExit("\n".join(dict.fromkeys(faults)))
 
 
 if __name__ == "__main__":
