@@ -6,7 +6,7 @@ It's written in Stet, whose pages are experimental, and it has only been tried i
 
     stet run --watch    # serves the page, and needs Node 22.15 or later
     stet prove          # proves the claims
-    stet test           # runs the tests, many of which need Chromium
+    stet test --scripts # runs the tests, many of which need Chromium, and one Python 3
     stet release        # writes the site to site/dist
 
 ## How to play
@@ -20,7 +20,7 @@ It's written in Stet, whose pages are experimental, and it has only been tried i
 
 The brief doesn't say when a turn ends, so that rule is this page's own. So is having to hop once before resting, without which two players could pass for ever.
 
-A *chance of winning* always supposes that both sides play their best from then on. A gamble was worth taking if hopping had the better chance before the dice fell. A call that was within half a percentage point is a toss-up, and isn't faulted.
+A *chance of winning* always supposes that both sides play their best from then on. A gamble was worth taking if hopping had the better chance before the dice fell. A call that was within half a percentage point is a toss-up, and isn't faulted. In a high-contrast theme, the chart's bars, its legend and the close-up's gauges keep their own colors.
 
 ## The rivals
 
@@ -137,6 +137,7 @@ The race also changes when a save is loaded, and that the right save is loaded, 
 - How moves fit together: that a rival takes its turns, that every legal move has its button, that each button and key makes the right choice and a held key makes no more, where the focus goes, and that a move in the air isn't acted out in a new race.
 - That a save reaches the browser, reads back from its text, and is loaded when the page opens. Two tabs that get random keys and reloads stay on one race against one opponent, lose no move and waste no roll.
 - What the page says and draws, including the chart, and fitting a phone, with **Start** and **Cancel** in view and the focus clear of them. A whole race of random keys and reloads against each opponent is compared with a plain model, move by move and bar by bar. The sounds are only tested to play without an error.
+- That with forced colors on, dark and light, the bars, the legend and the gauges show in each side's color, and the picked gamble has its frame. test/forced_colors.py reads the built page's pixels in Chromium's emulation. No real high-contrast theme has been tried.
 
 ## What's checked as it runs
 

@@ -124,25 +124,31 @@ def inked(picture, scheme):
     return sum(contrast(pixel, PAPER[scheme]) >= 3 for pixel in pixels) / len(pixels)
 
 
+def is_drawn(picture, scheme):
+    """A poor call's bar has pale stripes over nearly half of it."""
+    return inked(picture, scheme) > 0.4
+
+
 def check_winning_run(tab, scheme):
     tab.open_race(WINNING_RUN)
     tab.wait_for(".bar")
     for selector, count in [(".bar:not(.down)", 5), (".bar.down", 1), (".swatch", 2), (".gauge span", 2)]:
-        drawn = sum(inked(picture, scheme) > 0.5 for picture in tab.pictures(selector))
+        drawn = sum(is_drawn(picture, scheme) for picture in tab.pictures(selector))
         if drawn != count:
             yield f"{drawn} of {selector} are drawn, and not {count}"
 
 
 # A shape has no words of its own, and a solid background that's neither the page's nor a dialog's.
 MARK_SHAPES = """{
-  const top = [...document.querySelectorAll("dialog[open]")].at(-1) ?? document.querySelector(".board")
-  const area = top.matches("dialog") ? top : document.querySelector("main")
+  const dialog = [...document.querySelectorAll("dialog[open]")].at(-1)
+  const area = dialog ?? document.querySelector("main")
+  const panel = dialog ?? document.querySelector(".board")
   const fill = element => getComputedStyle(element).backgroundColor
   for (const element of document.querySelectorAll("*")) {
     element.toggleAttribute("data-shape", area.contains(element)
       && !element.matches("button, input, svg, svg *, details *")
       && ![...element.childNodes].some(node => node instanceof Text && node.data.trim())
-      && fill(element).startsWith("rgb(") && fill(element) != fill(top))
+      && fill(element).startsWith("rgb(") && fill(element) != fill(panel))
   }
   [...document.querySelectorAll("[data-shape]")].map(element => element.className)
 }"""
@@ -159,7 +165,7 @@ def check_every_shape(tab, scheme):
         tab.set_colors(scheme, "active")
         seen += len(names)
         for name, picture in zip(names, tab.pictures("[data-shape]")):
-            if inked(picture, scheme) <= 0.5:
+            if not is_drawn(picture, scheme):
                 yield f"a shape of class '{name}' doesn't stand out"
     assert seen >= 16, "twelve bars, two swatches and two gauges are shapes"
 
@@ -180,7 +186,7 @@ def check_sides_and_pick(tab, scheme):
             yield f"{side}'s bars and gauges aren't all in its color"
 
         left_edges = [[row[:2] for row in picture] for picture in tab.pictures(".gamble")]
-        framed = [at for at, edge in enumerate(left_edges) if inked(edge, scheme) > 0.4]
+        framed = [at for at, edge in enumerate(left_edges) if is_drawn(edge, scheme)]
         if framed != [0 if side == "red" else 3]:
             yield f"with {side}'s first gamble picked, those with a frame are {framed}"
 

@@ -80,3 +80,9 @@
   .gamble-chart { grid-template-columns: minmax(0, 1fr); font-size: 0.78rem }
   .axis { display: flex; justify-content: space-around; height: auto }
 }
+
+/* A high-contrast theme would paint over these, and their colors are what tells them apart. */
+@media (forced-colors: active) {
+  .bar, .swatch, .mark, .did-fell { forced-color-adjust: none }
+  .edge { color: CanvasText }
+}

@@ -16,3 +16,8 @@ h3 { display: flex; flex-wrap: wrap; align-items: center; gap: 0.25rem 0.75rem; 
 .gauge { grid-column: 1 / -1; overflow: clip; border-radius: 4px; background: color-mix(in srgb, var(--line) 45%, transparent) }
 .gauge span { display: block; height: 0.75rem; background: var(--side); opacity: 0.4; transition: width 300ms }
 .taken .gauge span { opacity: 1 }
+
+@media (forced-colors: active) {
+  .gauge { border: 1px solid }
+  .gauge span { forced-color-adjust: none; opacity: 1 }
+}
