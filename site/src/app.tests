@@ -135,6 +135,19 @@ test "a win ends the race, and the other side starts the rematch"
   expect commentary(tab) == ["The first kangaroo to reach post 60 wins.", "Misty, roll to hop"]
 }
 
+test "after a win, the picture's label says who's home"
+    with Cup = LoadedCup { rolls: winning_run } {
+  set_time_limit(120s)
+  tab = open_page()
+  for _ in winning_run { hop(tab) }
+
+  expect tab.name_of(css(".board .scene")) == "Rusty is home."
+  tab.reload()
+  expect tab.name_of(css(".board .scene")) == "Rusty is home."
+  expect tab.name_of(css(".moment .scene")).starts_with("The fence at post 42.")
+  expect tab.count(css(".bar")) == 6 and tab.count(css(".bar.down")) == 1
+}
+
 test "a hop that ends right on the last post is home too"
     with Cup = LoadedCup { rolls: triples([6, 3, 6, 3, 6, 4, 4]) } {
   set_time_limit(120s)
