@@ -14,7 +14,7 @@ It's written in Stet, whose pages are experimental, and it has only been tried i
 - **Hop** (H) rolls three dice. Keep one (1, 2 or 3), and you move that far plus your *spring*, which is the die that you kept last time. Hop as often as you dare.
 - Landing in a **ditch** sends you back to your last rest with no spring, and ends your turn.
 - **Rest** (R) saves your place, loses your spring and ends your turn. You can rest after any hop, but not once you've rolled again.
-- The first to reach the last post, or pass it, wins. The other side goes first in a rematch.
+- The first to reach the last post, or pass it, wins. The picture's label then tells a screen reader "Rusty is home.", with the winner's name. The other side goes first in a rematch.
 
 **New race** picks the opponent, the names and the fence. Its **Start** and **Cancel** stay in view while the rest scrolls, and so does the warning that a race is under way. Two kangaroos may share a name. **Show the odds** puts your chance of winning on the choices as you play. A reload keeps the race. Every tab of one browser shows that same race, and it can be played from any of them.
 
@@ -136,7 +136,7 @@ The race also changes when a save is loaded, and that the right save is loaded, 
 - That kept fences reach the browser and the other tabs, that a broken one is left out, and that a garbled link is refused. **Save** and **Delete** are tried after another tab has changed the fence's name or layout, deleted it or filled the list.
 - How moves fit together: that a rival takes its turns, that every legal move has its button, that each button and key makes the right choice and a held key makes no more, where the focus goes, and that a move in the air isn't acted out in a new race.
 - That a save reaches the browser, reads back from its text, and is loaded when the page opens. Two tabs that get random keys and reloads stay on one race against one opponent, lose no move and waste no roll.
-- What the page says and draws, including the chart, and fitting a phone, with **Start** and **Cancel** in view and the focus clear of them. A whole race of random keys and reloads against each opponent is compared with a plain model, move by move and bar by bar. The sounds are only tested to play without an error.
+- What the page says and draws, including the chart and the picture's label, and fitting a phone, with **Start** and **Cancel** in view and the focus clear of them. A whole race of random keys and reloads against each opponent is compared with a plain model, move by move and bar by bar. The sounds are only tested to play without an error.
 - That with forced colors on, dark and light, the bars, the legend and the gauges show in each side's color, and the picked gamble has its frame. test/forced_colors.py reads the built page's pixels in Chromium's emulation. No real high-contrast theme has been tried.
 
 ## What's checked as it runs

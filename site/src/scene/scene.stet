@@ -1,4 +1,5 @@
 // The picture of the race. It slides along the fence to follow the kangaroo whose turn it is.
+import ../game
 import ../motion { Motion }
 import ../rules/race { Race, Side }
 import ./backdrop { Backdrop }
@@ -45,6 +46,8 @@ view RestFlag(side: Side, post: Int) {
 
 // For a screen reader, which is told of the ditches as far as the longest hop.
 fn describe(race: Race) -> Text {
+  if race.winner() is some(side) { return "{game.name_of(side)} is home." }
+
   from = race.standing.mover.post
   ditches = List.filled_by(12, i => from + i + 1).filter(post => race.fence.is_ditch(post))
   listed = if ditches.is_empty() { "none" } else { ditches.map(post => "{post}").join(", ") }
