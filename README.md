@@ -6,7 +6,7 @@ It's written in Stet, whose pages are experimental, and it has only been tried i
 
     stet run --watch    # serves the page, and needs Node 22.15 or later
     stet prove          # proves the claims
-    stet test --scripts # runs the tests, many of which need Chromium, and one Python 3
+    stet test --scripts # runs the tests, which need Chromium and Python 3
     stet release        # writes the site to site/dist
 
 ## How to play
@@ -128,7 +128,7 @@ The race also changes when a save is loaded, and that the right save is loaded, 
 ## What's only tested
 
 - The chances: against a case worked by hand, a few figures from a separate solver, and a slow model that tries all 216 rolls. That model checks every pair of rests on the three standard fences and three extreme ones, and every position on the Home Paddock and on short generated fences.
-- That Joey gets home on the standard fences and three extreme ones, and that a rule of thumb beats it more often than Boomer on each standard fence.
+- That Joey gets home on the standard fences and three extreme ones, and that on each standard fence a rule of thumb wins more races against it than against Boomer.
 - That **New race** starts the race against the opponent that's picked, that each rival has its own name, and that an old save loads against Boomer.
 - That the dice are fair, that the ditch risk is right, that luck and judgment add up to the result, and the line that shows the chance move by move.
 - That on each standard fence more spring means more risk on average, and going first wins under 56% of races.

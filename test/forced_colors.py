@@ -18,7 +18,8 @@ import time
 class Tab:
     """A tab of a headless Chromium, driven through its DevTools pipe."""
 
-    def __init__(self, profile):
+    def __init__(self, profile, address):
+        self.address = address
         program = os.environ.get("CHROME_PATH") or shutil.which("chromium") or "google-chrome"
         (its_input, commands), (replies, its_output) = os.pipe(), os.pipe()
 
@@ -74,10 +75,10 @@ class Tab:
 
     def open_race(self, moves):
         lineup = {"course": "rabbit", "opponent": "friend", "red_name": "", "blue_name": "", "first": "red"}
-        self.send("Page.navigate", url=os.environ["URL"] + "/icon.svg")
+        self.send("Page.navigate", url=self.address + "/icon.svg")
         self.wait_for("svg:root")
         self.run(f"localStorage.race = {json.dumps(json.dumps({'lineup': lineup, 'moves': moves}))}")
-        self.send("Page.navigate", url=os.environ["URL"])
+        self.send("Page.navigate", url=self.address)
         self.wait_for(".board")
 
     def pictures(self, selector):
@@ -199,12 +200,12 @@ class QuietHandler(http.server.SimpleHTTPRequestHandler):
 def main():
     signal.signal(signal.SIGALRM, signal.default_int_handler)
     signal.alarm(180)
+    handler = functools.partial(QuietHandler, directory=os.environ["SITE"])
+    server = http.server.ThreadingHTTPServer(("127.0.0.1", 0), handler)
     faults = []
     with tempfile.TemporaryDirectory(ignore_cleanup_errors=True) as profile:
-        tab = Tab(profile)
+        tab = Tab(profile, f"http://127.0.0.1:{server.server_port}")
         try:
-            handler = functools.partial(QuietHandler, directory=os.environ["SITE"])
-            server = http.server.ThreadingHTTPServer(("127.0.0.1", int(os.environ["PORT"])), handler)
             threading.Thread(target=server.serve_forever, daemon=True).start()
             for scheme in PAPER:
                 tab.set_colors(scheme, "active")
