@@ -1,6 +1,6 @@
 import test_tabs { BrowserTab, becomes_true, css, wait }
 import ./helpers {
-  LoadedCup, commentary, hop, open_for_friends, open_page, rest, roll, triples, winning_run,
+  LoadedCup, commentary, hop, open_page, rest, roll, start_race, triples, winning_run,
 }
 
 with test_tabs
@@ -27,7 +27,7 @@ test "ditches are drawn under the posts that they're at" {
 
 test "each die says where it leads, and the kept one becomes the spring"
     with Cup = LoadedCup { rolls: [[1, 5, 4], [6, 1, 3]] } {
-  tab = open_for_friends()
+  tab = start_race(:friend)
   expect tab.texts(css(".choices small")) == ["4% ditch risk", "after a hop"]
   expect tab.is_disabled(css("#rest"))
   roll(tab)
@@ -48,7 +48,7 @@ test "each die says where it leads, and the kept one becomes the spring"
 
 test "a rest passes the dice, and a ditch goes back to the last rest"
     with Cup = LoadedCup { rolls: [[6, 1, 1], [3, 5, 3], [4, 1, 1], [2, 1, 1]] } {
-  tab = open_for_friends()
+  tab = start_race(:friend)
   hop(tab)
   rest(tab)
   expect commentary(tab) == ["Rusty rested at post 6.", "Misty, roll to hop"]
@@ -66,7 +66,7 @@ test "a rest passes the dice, and a ditch goes back to the last rest"
 
 test "a double click rolls once, and hops once"
     with Cup = LoadedCup { rolls: [[2, 4, 6], [1, 1, 1]] } {
-  tab = open_for_friends()
+  tab = start_race(:friend)
   tab.double_click(css("#roll"))
   wait(1s)
   tab.double_click(css(".die:first-of-type"))
@@ -76,7 +76,7 @@ test "a double click rolls once, and hops once"
 
 test "the picture and the lanes show the reach, the last rest and what's at stake"
     with Cup = LoadedCup { rolls: [[6, 1, 1], [2, 1, 1], [4, 1, 1], [1, 1, 3]] } {
-  tab = open_for_friends()
+  tab = start_race(:friend)
   for _ in 0..2 {
     hop(tab)
     rest(tab)
@@ -125,7 +125,7 @@ test "the rival has to play a roll that's all ditches, and loses what it had at 
 test "a win ends the race, and the other side starts the rematch"
     with Cup = LoadedCup { rolls: winning_run } {
   set_time_limit(120s)
-  tab = open_for_friends()
+  tab = start_race(:friend)
   for _ in winning_run { hop(tab) }
 
   expect commentary(tab) == ["Rusty hopped 10 posts and is home.", "Rusty wins!"]
@@ -171,7 +171,7 @@ test "the rival starts its rematch by itself, and a reload remembers who went fi
 }
 
 test "the setup changes nothing until it's started, and a blank name gets the usual one" {
-  tab = open_for_friends()
+  tab = start_race(:friend)
   tab.click("New race")
   tab.type("Your kangaroo", "Zed")
   tab.click("Dingo Fence 100 posts")
@@ -238,7 +238,7 @@ test "the odds show only when they're asked for" with Cup = LoadedCup { rolls: [
 test "sound is off at first, and a race with every sound plays through"
     with Cup = LoadedCup { rolls: triples([3, 1]) + winning_run } {
   set_time_limit(120s)
-  tab = open_for_friends()
+  tab = start_race(:friend)
   expect not tab.is_checked("Sound")
   tab.click("Sound")
   hop(tab)

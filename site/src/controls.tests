@@ -1,6 +1,6 @@
 import test_tabs { BoundingBox, css, wait }
 import ./helpers {
-  LoadedCup, commentary, hop, open_for_friends, open_page, rest, roll, triples, winning_run,
+  LoadedCup, commentary, hop, open_page, rest, roll, start_race, triples, winning_run,
 }
 import ./rules/cup { Cup }
 
@@ -63,7 +63,7 @@ test "the rival's turn doesn't disturb someone who's setting up a race"
 test "a hop that can still lose isn't shown as certain to win"
     with Cup = LoadedCup { rolls: triples([6, 3, 6, 3, 6, 2, 2, 1, 4, 6]) } {
   set_time_limit(120s)
-  tab = open_for_friends()
+  tab = start_race(:friend)
   for hops in [5, 1] {
     for _ in 0..hops { hop(tab) }
     rest(tab)

@@ -3,12 +3,13 @@
 import json
 import random
 import test_tabs { BrowserTab, css, wait }
-import ./helpers { LoadedCup, joey_option, open_page }
+import ./helpers { LoadedCup, start_race }
 import ./rules/dice { Die, Roll }
 import ./rules/fence { Fence }
 import ./rules/kangaroo { Kangaroo }
 import ./rules/race { Standing }
 import ./saved { SavedRace }
+import ./setup { Opponent }
 import ./words
 
 const paddock = "...~..~.~~~.~~~~.~~.~..~..~~~~.~~~~.~..."
@@ -149,17 +150,12 @@ fn expect_same_chart(tab: BrowserTab, calls: [Call], odds: Odds) {
 test "a race of random keys and reloads goes as the model says, and so does its chart"
     with test_tabs, Cup = LoadedCup { rolls } {
   set_time_limit(240s)
-  opponent = each("Boomer", "Joey", "Misty")
-  tab = open_page()
-  tab.click("New race")
-  if opponent == "Joey" { tab.click(joey_option) }
-  if opponent == "Misty" { tab.click("A friend taking turns on this screen") }
-  tab.click("Home Paddock 40 posts")
-  tab.click("Start")
+  (opponent, name) = each((Opponent.boomer, "Boomer"), (:joey, "Joey"), (:friend, "Misty"))
+  tab = start_race(opponent, :paddock)
 
   odds = Odds(Fence(paddock))
   keys = ["h", "h", "r", "1", "2", "3"]
-  var model = Model { runners: [Runner { name: "Rusty" }, Runner { name: opponent }] }
+  var model = Model { runners: [Runner { name: "Rusty" }, Runner { name }] }
   var generator = random.new(1)
   while not model.is_over() {
     // Half of the keys are good moves, or two careless friends would take too long to get home.
@@ -177,7 +173,7 @@ test "a race of random keys and reloads goes as the model says, and so does its 
       wait(1m)
       while model.is_rivals_turn() {
         expect model.press(
-          if opponent == "Joey" { model.joeys_key(odds) } else { model.best_key(odds) }
+          if opponent == :joey { model.joeys_key(odds) } else { model.best_key(odds) }
         )
       }
     }

@@ -1,10 +1,12 @@
 import json
 import test_tabs { BrowserTab, css, open_tab, wait }
+import ./rules/course { Course }
 import ./rules/cup { Cup }
 import ./rules/design { Design }
-import ./rules/dice { Die, Roll }
+import ./rules/dice { Die, Roll, Slot }
 import ./rules/fence { Fence }
 import ./rules/race { Move, Race }
+import ./setup { Opponent }
 
 // Gives these rolls in order.
 pub data LoadedCup { rolls: List<Roll> }
@@ -18,10 +20,10 @@ pub fn roll(tab: BrowserTab) {
   wait(450ms)
 }
 
-// Rolls, and keeps the first die.
-pub fn hop(tab: BrowserTab) {
+// Rolls, and keeps a die, which is the left one unless another is asked for.
+pub fn hop(tab: BrowserTab, slot: Slot = 0) {
   roll(tab)
-  tab.click(css(".die:first-of-type"))
+  tab.click(css(".die:nth-of-type({slot + 1})"))
   wait(1600ms)
 }
 
@@ -39,15 +41,21 @@ pub fn open_page() -> BrowserTab {
   tab
 }
 
-pub fn open_for_friends() -> BrowserTab {
-  tab = open_page()
-  tab.click("New race")
-  tab.click("A friend taking turns on this screen")
+// What New race calls each opponent.
+pub table option_for(opponent: Opponent) -> Str {
+  :boomer => "Boomer the page, who knows the odds"
+  :joey   => "Joey the page, young and timid"
+  :friend => "A friend taking turns on this screen"
+}
+
+// Opens a tab, and starts a race from New race. A fence of one's own is put in the list first.
+pub fn start_race(opponent: Opponent, course: Course = :rabbit) -> BrowserTab {
+  tab = open_list(if course is :own(built) { [built] } else { [] })
+  tab.click(option_for(opponent))
+  tab.click("{course.title()} {course.fence().finish()} posts")
   tab.click("Start")
   tab
 }
-
-pub const joey_option = "Joey the page, young and timid"
 
 // These run the Rabbit Fence in one turn, by posts 6, 15, 24, 33, 42, 52 and 62.
 pub const winning_run = triples([6, 3, 6, 3, 6, 4, 6])

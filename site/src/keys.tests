@@ -1,5 +1,5 @@
 import test_tabs { css, wait }
-import ./helpers { LoadedCup, commentary, open_for_friends, triples }
+import ./helpers { LoadedCup, commentary, start_race, triples }
 import ./rules/cup { Cup }
 
 with test_tabs
@@ -7,7 +7,7 @@ with test_tabs
 test "H that's still held from the last roll doesn't take the next gamble"
     with Cup = LoadedCup { rolls: [[6, 1, 1], [1, 2, 4]] } {
   set_time_limit(120s)
-  tab = open_for_friends()
+  tab = start_race(:friend)
   tab.key_down("h")
   wait(450ms)
   tab.click(css(".die:first-of-type"))
@@ -19,7 +19,7 @@ test "H that's still held from the last roll doesn't take the next gamble"
 test "no key makes a move by repeating, at any point of a turn"
     with Cup = LoadedCup { rolls: triples([6, 3]) } {
   set_time_limit(120s)
-  tab = open_for_friends()
+  tab = start_race(:friend)
   tab.focus(css("#roll"))
   held = commands.map(command => Text(command.keys)) + ["enter"]
 

@@ -1,7 +1,7 @@
 import json
 import random
 import test_tabs { BrowserTab, css, wait }
-import ./helpers { commentary, joey_option, open_for_friends, open_page }
+import ./helpers { commentary, open_page, start_race }
 import ./rules/cup { Cup, FairCup }
 import ./setup { Opponent }
 
@@ -10,21 +10,13 @@ fn saved_moves(tab: BrowserTab) -> List<Move> {
   json.decode<SavedRace>(stored).moves
 }
 
-fn open_against(opponent: Opponent) -> BrowserTab {
-  if opponent == :friend { return open_for_friends() }
-  tab = open_page()
-  if opponent == :joey {
-    for target in ["New race", joey_option, "Start"] { tab.click(target) }
-  }
-
-  tab
-}
-
 test "whatever is done in two tabs, no saved move is lost, every roll is played and the opponent stays"
     with test_tabs, Cup = FairCup {} {
   set_time_limit(240s)
   (opponent, name) = each((Opponent.boomer, "Boomer"), (:joey, "Joey"), (:friend, "Misty"))
-  tabs = [open_against(opponent), open_page()]
+
+  // The page opens against Boomer by itself, so those tabs begin with nothing saved.
+  tabs = [if opponent == :boomer { open_page() } else { start_race(opponent) }, open_page()]
   var generator = random.new(1), kept = List<Move>()
   for _ in 0..50 {
     tab = tabs[generator.below(2)]

@@ -2,28 +2,14 @@
 import json
 import test_tabs { BrowserTab, becomes_true, css, wait }
 import ./helpers {
-  LoadedCup, commentary, creek, hop, joey_option, open_list, open_page, rest, roll,
+  LoadedCup, commentary, creek, hop, open_list, open_page, option_for, rest, start_race,
 }
 import ./rules/cup { Cup }
 import ./rules/dice { Roll }
 import ./saved { SavedRace }
+import ./setup { Opponent }
 
 with test_tabs
-
-const boomer_option = "Boomer the page, who knows the odds"
-
-fn start_race(opponent: Str, fence: Str) -> BrowserTab {
-  tab = open_list([creek()])
-  for target in [opponent, fence, "Start"] { tab.click(target) }
-
-  tab
-}
-
-fn hop_by(tab: BrowserTab, key: Str) {
-  roll(tab)
-  tab.press(key)
-  wait(1600ms)
-}
 
 // The place of each die that either side has kept, from 0 for the left one.
 fn kept_slots(tab: BrowserTab) -> List<Int> {
@@ -38,10 +24,9 @@ fn gambles(tab: BrowserTab) -> List<Text> {
 
 test "Joey is offered between Boomer and a friend, and Boomer is the default" {
   tab = open_list([])
-  expect tab.texts(css(".option")).join("; ")
-    == "{boomer_option}; {joey_option}; A friend taking turns on this screen"
-  expect tab.is_checked(boomer_option)
-  tab.click(joey_option)
+  expect tab.texts(css(".option")) == [option_for(:boomer), option_for(:joey), option_for(:friend)]
+  expect tab.is_checked(option_for(:boomer))
+  tab.click(option_for(:joey))
   expect tab.count(css(".names input")) == 1
   tab.click("Start")
   expect tab.texts(css(".lane > strong")) == ["Rusty", "Joey"]
@@ -53,12 +38,12 @@ test "on Creek, Joey takes short hops, rests at a risk of 58% and gets home"
       rolls: [[5, 6, 4], [2, 4, 3], [1, 5, 4], [4, 6, 5], [6, 4, 3], [1, 4, 1]],
     } {
   set_time_limit(120s)
-  tab = start_race(joey_option, "Creek 20 posts")
-  hop_by(tab, "2")
+  tab = start_race(:joey, :own(creek()))
+  hop(tab, slot: 1)
   expect commentary(tab)[1] == "Joey's turn…" and tab.is_disabled(css("#roll"))
   wait(30s)
   expect commentary(tab) == ["Joey rested at post 8.", "Rusty, roll to hop"]
-  hop_by(tab, "1")
+  hop(tab)
   wait(30s)
   expect commentary(tab) == ["Joey hopped 7 posts and is home.", "Joey wins!"]
   expect kept_slots(tab) == [1, 0, 2, 0, 0, 0]
@@ -74,8 +59,8 @@ test "on Creek, Joey takes short hops, rests at a risk of 58% and gets home"
 test "when all three are ditches, Joey keeps the first of the smallest"
     with Cup = LoadedCup { rolls: [[5, 6, 4], [6, 3, 3]] } {
   set_time_limit(120s)
-  tab = start_race(joey_option, "Creek 20 posts")
-  hop_by(tab, "2")
+  tab = start_race(:joey, :own(creek()))
+  hop(tab, slot: 1)
   wait(30s)
   expect commentary(tab)[0] == "Splash! Joey hit the ditch at post 3 and is back at the start."
   expect kept_slots(tab) == [1, 1]
@@ -84,7 +69,7 @@ test "when all three are ditches, Joey keeps the first of the smallest"
 test "Joey hops on unless the risk is over half and its chances favor resting"
     with Cup = LoadedCup { rolls: [[3, 3, 3], [4, 4, 4], [1, 3, 5], [6, 5, 4], [2, 1, 6]] } {
   set_time_limit(120s)
-  tab = start_race(joey_option, "Home Paddock 40 posts")
+  tab = start_race(:joey, :paddock)
   hop(tab)
 
   // Hopping is better at post 4, and resting at post 19.
@@ -110,18 +95,18 @@ const paddock_rolls: List<Roll> = [
 ]
 
 // Rusty rests at post 4 of the Home Paddock, and the rival's first roll is showing.
-fn begin_on_paddock(option: Str, rival: Str) -> BrowserTab {
-  tab = start_race(option, "Home Paddock 40 posts")
+fn begin_on_paddock(opponent: Opponent, name: Str) -> BrowserTab {
+  tab = start_race(opponent, :paddock)
   hop(tab)
   rest(tab)
-  expect becomes_true(2s, () => tab.is_visible("{rival} rolled 2, 5 and 1."))
+  expect becomes_true(2s, () => tab.is_visible("{name} rolled 2, 5 and 1."))
   tab
 }
 
 fn finish_against_joey(tab: BrowserTab) {
   wait(30s)
   expect commentary(tab) == ["Joey rested at post 25.", "Rusty, roll to hop"]
-  hop_by(tab, "3")
+  hop(tab, slot: 2)
   wait(30s)
   expect commentary(tab) == ["Joey hopped 10 posts and is home.", "Joey wins!"]
   expect gambles(tab) == [
@@ -140,7 +125,7 @@ fn finish_against_joey(tab: BrowserTab) {
 test "Joey's mistakes show in the chart and on its scorecard"
     with Cup = LoadedCup { rolls: paddock_rolls } {
   set_time_limit(120s)
-  tab = begin_on_paddock(joey_option, "Joey")
+  tab = begin_on_paddock(:joey, "Joey")
   finish_against_joey(tab)
   tab.click("Every gamble in figures")
   expect not tab.screen().contains("Boomer")
@@ -149,7 +134,7 @@ test "Joey's mistakes show in the chart and on its scorecard"
 test "from the roll where Joey keeps the 1, Boomer keeps the 5"
     with Cup = LoadedCup { rolls: paddock_rolls } {
   set_time_limit(120s)
-  tab = begin_on_paddock(boomer_option, "Boomer")
+  tab = begin_on_paddock(:boomer, "Boomer")
   expect becomes_true(3s, () => tab.is_visible("Boomer hopped 5 posts to post 5."))
 }
 
@@ -175,8 +160,8 @@ test "a saved race keeps a rest that Joey took against its chances" {
 test "a cancelled New race, a reload, a second tab and Race again all keep Joey"
     with Cup = LoadedCup { rolls: paddock_rolls + [[2, 5, 1]] } {
   set_time_limit(120s)
-  tab = begin_on_paddock(joey_option, "Joey")
-  for target in ["New race", boomer_option, "Cancel"] { tab.click(target) }
+  tab = begin_on_paddock(:joey, "Joey")
+  for target in ["New race", option_for(:boomer), "Cancel"] { tab.click(target) }
   tab.reload()
   expect commentary(tab) == ["Joey rolled 2, 5 and 1.", "Joey is picking a die…"]
   wait(300ms)
@@ -188,9 +173,9 @@ test "a cancelled New race, a reload, a second tab and Race again all keep Joey"
   tab.click("Race again")
   expect commentary(tab)[1] == "Joey's turn…" and commentary(second)[1] == "Joey's turn…"
   tab.click("New race")
-  expect tab.is_checked(joey_option)
+  expect tab.is_checked(option_for(:joey))
 
   // Joey plays on as Joey, whoever is picked in front of it.
-  tab.click(boomer_option)
+  tab.click(option_for(:boomer))
   expect becomes_true(4s, () => commentary(tab)[0] == "Joey hopped 1 post to post 1.")
 }

@@ -1,6 +1,6 @@
 import test_tabs { css, wait }
 import ./helpers {
-  LoadedCup, broken_fences, creek, saved_fence, commentary, hop, open_for_friends, open_page, roll,
+  LoadedCup, broken_fences, commentary, creek, hop, open_page, roll, saved_fence, start_race,
   triples,
 }
 import ./rules/cup { Cup }
@@ -9,7 +9,7 @@ with test_tabs
 
 test "a reload keeps the race, and doesn't get anyone out of a bad roll"
     with Cup = LoadedCup { rolls: [[6, 1, 1], [1, 2, 4]] } {
-  tab = open_for_friends()
+  tab = start_race(:friend)
   hop(tab)
   tab.click(css("#roll"))
   tab.reload()
@@ -25,7 +25,7 @@ test "a reload keeps a rest, a hop or a fall that's still being acted out"
     ("1", "Rusty hopped 9 posts to post 15."),
     ("2", "Splash! Rusty hit the ditch at post 13 and is back at the start."),
   )
-  tab = open_for_friends()
+  tab = start_race(:friend)
   hop(tab)
   if key != "r" { roll(tab) }
   told = commentary(tab)
@@ -114,7 +114,7 @@ test "a new race in another tab replaces one that's being acted out"
   first = open_page()
   roll(first)
   first.press("1")
-  _ = open_for_friends()
+  _ = start_race(:friend)
   expect first.is_visible("Misty") and first.is_enabled(css("#roll"))
   wait(10s)
   expect commentary(first) == ["The first kangaroo to reach post 60 wins.", "Rusty, roll to hop"]
@@ -166,7 +166,7 @@ test "a move in a forgotten tab doesn't wipe out the race"
 test "nobody can look at a roll in one tab, and then rest in another"
     with Cup = LoadedCup { rolls: [[6, 1, 1], [1, 2, 4]] } {
   set_time_limit(120s)
-  first = open_for_friends()
+  first = start_race(:friend)
   hop(first)
   roll(open_page())
   first.press("r")
@@ -189,7 +189,7 @@ test "a race goes on when it can't be saved" with Cup = LoadedCup { rolls: tripl
   set_time_limit(120s)
 
   // Setting up for friends leaves an older save, which mustn't come back.
-  tab = if each(false, true) { open_for_friends() } else { open_page() }
+  tab = if each(false, true) { start_race(:friend) } else { open_page() }
   tab.set_storage_full(true)
   hop(tab)
   hop(tab)

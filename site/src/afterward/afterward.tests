@@ -1,6 +1,6 @@
 import json
 import test_tabs { BrowserTab, css, open_tab, wait }
-import ../helpers { LoadedCup, hop, open_for_friends, rest, triples, winning_run }
+import ../helpers { LoadedCup, hop, rest, start_race, triples, winning_run }
 import ../rules/cup { Cup }
 import ../rules/dice { Roll }
 import ../rules/race { Move }
@@ -15,7 +15,7 @@ const first_turn: List<Roll> = [[6, 4, 3], [3, 3, 3], [5, 6, 1]]
 // This race has every clear verdict in it. The chances that these tests expect were worked out by a
 // separate program.
 fn finished_race() -> BrowserTab {
-  tab = open_for_friends()
+  tab = start_race(:friend)
   for hops in [3, 1] {
     for _ in 0..hops { hop(tab) }
     rest(tab)

@@ -1,8 +1,6 @@
 import random
 import test_tabs { BrowserTab, css, open_blank_tab, wait }
-import ../helpers {
-  creek, ditches_in_editor, open_list, open_page, own_fences, save_as, switch_posts,
-}
+import ../helpers { creek, ditches_in_editor, open_list, own_fences, save_as, switch_posts }
 import ../rules/cup { Cup, FairCup }
 import ../rules/design { Design }
 

@@ -2,7 +2,7 @@ import json
 import test_tabs { BrowserTab, css, wait }
 import ../helpers {
   LoadedCup, commentary, creek, hop, open_list, open_page, own_fences, rest, saved_fence,
-  switch_posts, triples,
+  start_race,
 }
 import ../rules/cup { Cup }
 import ../rules/dice { Roll }
@@ -75,8 +75,8 @@ test "a race on Creek goes the same way, whether or not another tab edits and de
     with Cup = LoadedCup { rolls: creek_rolls } {
   set_time_limit(240s)
   is_deleted = each(false, true)
-  tab = open_list([creek()])
-  for target in ["Creek 20 posts", "Start", "Show the odds"] { tab.click(target) }
+  tab = start_race(:boomer, :own(creek()))
+  tab.click("Show the odds")
   hop(tab)
   expect tab.texts(css(".choices small:last-child")) == ["wins 62.9%", "wins 45.8%"]
   rest(tab)

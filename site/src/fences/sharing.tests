@@ -1,4 +1,4 @@
-import test_tabs { BrowserTab, css, open_tab, wait }
+import test_tabs { css, open_tab, wait }
 import ../helpers { commentary, creek, ditches_in_editor, open_list, own_fences, roll, save_as }
 
 with test_tabs
