@@ -1,14 +1,12 @@
 // Whole races on the page, beside a plain model that's written from README.md. The model shares
 // only the odds with the page, and odds.tests checks those.
-import json
 import random
 import test_tabs { BrowserTab, css, wait }
-import ./helpers { LoadedCup, start_race }
+import ./helpers { LoadedCup, saved_moves, start_race }
 import ./rules/dice { Die, Roll }
 import ./rules/fence { Fence }
 import ./rules/kangaroo { Kangaroo }
 import ./rules/race { Standing }
-import ./saved { SavedRace }
 import ./setup { Opponent }
 import ./words
 
@@ -121,8 +119,7 @@ fn Model.joeys_key(self, odds: Odds) -> Text {
 }
 
 fn expect_same_race(tab: BrowserTab, model: Model) {
-  stored = tab.stored(:local, "race") else panic("the race wasn't saved")
-  expect json.decode<SavedRace>(stored).moves == model.moves
+  expect saved_moves(tab) == model.moves
   expect tab.texts(css(".score b"))
     == model.runners.map(runner => "{min(runner.post, paddock.size)}")
 

@@ -6,6 +6,7 @@ import ./rules/design { Design }
 import ./rules/dice { Die, Roll, Slot }
 import ./rules/fence { Fence }
 import ./rules/race { Move, Race }
+import ./saved { SavedRace }
 import ./setup { Opponent }
 
 // Gives these rolls in order.
@@ -34,6 +35,16 @@ pub fn rest(tab: BrowserTab) {
 
 pub fn commentary(tab: BrowserTab) -> List<Text> { tab.texts(css(".commentary > *")) }
 
+// The label of each bar in the chart.
+pub fn gamble_labels(tab: BrowserTab) -> List<Text> {
+  List.filled_by(tab.count(css(".gamble")), at => tab.name_of(css(".gamble:nth-of-type({at + 1})")))
+}
+
+// This is none if no race has been saved.
+pub fn saved_moves(tab: BrowserTab) -> List<Move>? {
+  json.decode<SavedRace>(try tab.stored(:local, "race")).moves
+}
+
 // The page uses no frames, and waiting is quicker with few of them.
 pub fn open_page() -> BrowserTab {
   tab = open_tab("/")
@@ -61,6 +72,9 @@ pub fn start_race(opponent: Opponent, course: Course = :rabbit) -> BrowserTab {
 pub const winning_run = triples([6, 3, 6, 3, 6, 4, 6])
 
 pub fn triples(faces: [Die]) -> List<Roll> { faces.map(die => [die, die, die]) }
+
+// The moves that roll each of these, and keep its left die.
+pub fn hops_of(rolls: [Roll]) -> List<Move> { rolls.flat_map(roll => [Move.roll(roll), :keep(0)]) }
 
 // Its ditches are at posts 3–7, 10–13 and 15–19.
 pub fn creek() -> Design {
@@ -106,13 +120,17 @@ pub fn switch_posts(tab: BrowserTab, posts: [Int]) {
   for post in posts { tab.click("Ditch at post {post}") }
 }
 
-pub fn ditches_in_editor(tab: BrowserTab) -> Text {
-  tab.texts(css(".posts [aria-pressed=true]")).join(" ")
+pub fn ditches_in_editor(tab: BrowserTab) -> List<Int> {
+  tab.texts(css(".posts [aria-pressed=true]")).map(post => post.to_int() else panic("it's a post"))
 }
 
 pub fn save_as(tab: BrowserTab, name: Str) {
   tab.type("Name", name)
   tab.click("Save")
+}
+
+pub fn firm_posts(fence: Fence) -> List<Int> {
+  List.filled_by(fence.finish(), post => post).filter(post => not fence.is_ditch(post))
 }
 
 // The longest fences that can be built: the barest, the wettest and the slowest to work out.

@@ -1,14 +1,8 @@
-import json
 import random
-import test_tabs { BrowserTab, css, wait }
-import ./helpers { commentary, open_page, start_race }
+import test_tabs { css, wait }
+import ./helpers { commentary, open_page, saved_moves, start_race }
 import ./rules/cup { Cup, FairCup }
 import ./setup { Opponent }
-
-fn saved_moves(tab: BrowserTab) -> List<Move> {
-  stored = tab.stored(:local, "race") else return []
-  json.decode<SavedRace>(stored).moves
-}
 
 test "whatever is done in two tabs, no saved move is lost, every roll is played and the opponent stays"
     with test_tabs, Cup = FairCup {} {
@@ -24,7 +18,7 @@ test "whatever is done in two tabs, no saved move is lost, every roll is played 
     tab.press(["h", "h", "r", "1", "2", "3"][generator.below(6)])
     wait([50ms, 500ms, 1s, 3s][generator.below(4)])
 
-    moves = saved_moves(tab)
+    moves = saved_moves(tab) else []
     expect moves.size >= kept.size and moves[..kept.size] == kept
     expect moves.count(move => move is :roll(_)) == Cup.roll.calls.size
     expect tab.texts(css(".lane > strong")) == ["Rusty", name]

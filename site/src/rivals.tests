@@ -1,25 +1,19 @@
 // Races against Joey on the page, and what keeps a race's rival the same.
-import json
 import test_tabs { BrowserTab, becomes_true, css, wait }
 import ./helpers {
-  LoadedCup, commentary, creek, hop, open_list, open_page, option_for, rest, start_race,
+  LoadedCup, commentary, creek, gamble_labels, hop, open_list, open_page, option_for, rest,
+  saved_moves, start_race,
 }
 import ./rules/cup { Cup }
 import ./rules/dice { Roll }
-import ./saved { SavedRace }
 import ./setup { Opponent }
 
 with test_tabs
 
 // The place of each die that either side has kept, from 0 for the left one.
 fn kept_slots(tab: BrowserTab) -> List<Int> {
-  stored = tab.stored(:local, "race") else panic("the race wasn't saved")
-  json.decode<SavedRace>(stored).moves
-    .filter_map(move => if move is :keep(slot) { Int(slot) } else { none })
-}
-
-fn gambles(tab: BrowserTab) -> List<Text> {
-  List.filled_by(tab.count(css(".gamble")), at => tab.name_of(css(".gamble:nth-of-type({at + 1})")))
+  moves = saved_moves(tab) else panic("the race wasn't saved")
+  moves.filter_map(move => if move is :keep(slot) { Int(slot) } else { none })
 }
 
 test "Joey is offered between Boomer and a friend, and Boomer is the default" {
@@ -47,7 +41,7 @@ test "on Creek, Joey takes short hops, rests at a risk of 58% and gets home"
   wait(30s)
   expect commentary(tab) == ["Joey hopped 7 posts and is home.", "Joey wins!"]
   expect kept_slots(tab) == [1, 0, 2, 0, 0, 0]
-  expect gambles(tab) == [
+  expect gamble_labels(tab) == [
     "1. Joey at post 2: Worth it",
     "2. Joey at post 8: Wise rest",
     "3. Joey at post 14: Worth it",
@@ -109,7 +103,7 @@ fn finish_against_joey(tab: BrowserTab) {
   hop(tab, slot: 2)
   wait(30s)
   expect commentary(tab) == ["Joey hopped 10 posts and is home.", "Joey wins!"]
-  expect gambles(tab) == [
+  expect gamble_labels(tab) == [
     "1. Rusty at post 4: Too careful",
     "2. Joey at post 1: Got away with it",
     "3. Joey at post 4: Worth it",

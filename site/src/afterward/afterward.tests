@@ -1,9 +1,8 @@
 import json
 import test_tabs { BrowserTab, css, open_tab, wait }
-import ../helpers { LoadedCup, hop, rest, start_race, triples, winning_run }
+import ../helpers { LoadedCup, gamble_labels, hop, hops_of, rest, start_race, triples, winning_run }
 import ../rules/cup { Cup }
 import ../rules/dice { Roll }
-import ../rules/race { Move }
 import ../saved { SavedRace }
 
 with test_tabs
@@ -32,7 +31,7 @@ test "the chart has each gamble's verdict and edge" {
   tab = finished_race()
   tab.click("See the gambles")
   expect tab.is_focused(css("#afterward"))
-  expect List.filled_by(12, i => tab.name_of(css(".gamble:nth-of-type({i + 1})"))) == [
+  expect gamble_labels(tab) == [
     "1. Rusty at post 6: Worth it",
     "2. Rusty at post 15: Worth it",
     "3. Rusty at post 23: Wise rest",
@@ -119,7 +118,7 @@ test "the table has the figures of each gamble" {
 test "a tab that wakes to another finished race opens that race's chart afresh" {
   set_time_limit(120s)
   tab = finished_race()
-  shorter = SavedRace { moves: winning_run.flat_map(roll => [Move.roll(roll), :keep(0)]) }
+  shorter = SavedRace { moves: hops_of(winning_run) }
   tab.click(css(".gamble:last-of-type"))
   tab.store(:local, "race", json.encode(shorter))
   expect tab.texts(css(".stepper > span")) == ["Gamble 5 of 6"]
@@ -127,9 +126,7 @@ test "a tab that wakes to another finished race opens that race's chart afresh" 
 
 // The two take turns to gamble at post 1 and fall in, 49 times, and then Boomer runs home.
 fn race_of_55_gambles(width: Int) -> BrowserTab {
-  fall = [Move.roll([1, 1, 1]), :keep(0), :roll([1, 1, 1]), :keep(0)]
-  moves = List.filled_by(49 * 4, at => fall[at % 4])
-    + winning_run.flat_map(roll => [Move.roll(roll), :keep(0)])
+  moves = hops_of(List.filled(49 * 2, [1, 1, 1]) + winning_run)
   tab = open_tab("/")
   tab.resize(width, 720)
   tab.store(:local, "race", json.encode(SavedRace { moves }))

@@ -6,7 +6,7 @@ import ../rules/design { Design }
 
 with test_tabs
 
-const creek_ditches = "3 4 5 6 7 10 11 12 13 15 16 17 18 19"
+const creek_ditches: List<Int> = [3, 4, 5, 6, 7, 10, 11, 12, 13, 15, 16, 17, 18, 19]
 
 fn edit_creek() -> BrowserTab {
   tab = open_list([creek()])
@@ -22,10 +22,10 @@ test "a fence that's built is listed fourth, in a second tab and after a reload 
   set_time_limit(120s)
   (tab, second) = (open_list([]), open_list([]))
   tab.click("Build a fence")
-  expect tab.value("Posts") == "40" and ditches_in_editor(tab) == ""
+  expect tab.value("Posts") == "40" and ditches_in_editor(tab).is_empty()
   expect tab.texts(css(".posts button")) == List.filled_by(39, at => "{at + 1}")
   tab.type("Posts", "20")
-  switch_posts(tab, [3, 4, 5, 6, 7, 10, 11, 12, 13, 15, 16, 17, 18, 19])
+  switch_posts(tab, creek_ditches)
   save_as(tab, " Creek ")
   expect tab.is_checked("Creek 20 posts") and own_fences(second) == ["Creek 20 posts"]
 
@@ -94,11 +94,11 @@ test "shortening hides the ditches at or past the finish, and lengthening brings
   tab.click("Copy Home Paddock")
   wait(100ms)
   expect verdict(tab) == "Going first wins 55.2%"
-  before_28 = "3 6 8 9 10 12 13 14 15 17 18 20 23 26 27"
+  before_28: List<Int> = [3, 6, 8, 9, 10, 12, 13, 14, 15, 17, 18, 20, 23, 26, 27]
   tab.type("Posts", "28")
   expect ditches_in_editor(tab) == before_28
   tab.type("Posts", "45")
-  expect ditches_in_editor(tab) == "{before_28} 28 29 31 32 33 34 36"
+  expect ditches_in_editor(tab) == before_28 + [28, 29, 31, 32, 33, 34, 36]
   expect tab.count(css(".posts button")) == 44
 }
 
@@ -119,9 +119,9 @@ test "correcting a length loses no ditch, and a surprise forgets the hidden ones
   dingo = ditches_in_editor(tab)
   tab.type("Posts", "200")
   for key in ["backspace", "backspace", "backspace", "1", "0", "0"] { tab.press(key) }
-  expect tab.value("Posts") == "100" and tab.count(css(".posts [aria-pressed=true]")) == 55
+  expect tab.value("Posts") == "100" and ditches_in_editor(tab).size == 55
   tab.type("Posts", "30")
-  expect tab.count(css(".posts [aria-pressed=true]")) == 17
+  expect ditches_in_editor(tab).size == 17
   tab.type("Posts", "100")
   expect ditches_in_editor(tab) == dingo
 
@@ -136,14 +136,14 @@ test "correcting a length loses no ditch, and a surprise forgets the hidden ones
 
 test "hidden ditches aren't marked as too wide or saved, and don't outlast the editor" {
   set_time_limit(120s)
-  showing = "3 6 8 9 10 12 13 14 15 17 18 20 23 24 25 26 27"
+  showing: List<Int> = [3, 6, 8, 9, 10, 12, 13, 14, 15, 17, 18, 20, 23, 24, 25, 26, 27]
   tab = open_list([])
   tab.click("Copy Home Paddock")
   tab.type("Posts", "28")
   switch_posts(tab, [24, 25])
   expect tab.is_enabled("Save") and tab.count(css(".too-wide")) == 0
   tab.type("Posts", "45")
-  expect ditches_in_editor(tab) == "{showing} 28 29 31 32 33 34 36"
+  expect ditches_in_editor(tab) == showing + [28, 29, 31, 32, 33, 34, 36]
   expect verdict(tab).starts_with("The ditch at posts 23–29 is too wide.")
   expect tab.is_disabled("Save")
 
@@ -156,15 +156,11 @@ test "hidden ditches aren't marked as too wide or saved, and don't outlast the e
   expect ditches_in_editor(tab) == showing and tab.count(css(".posts button")) == 44
 }
 
-fn ditch_posts(tab: BrowserTab) -> List<Int> {
-  tab.texts(css(".posts [aria-pressed=true]")).map(post => post.to_int() else panic("it's a post"))
-}
-
 test "whatever is typed in Posts, only a switch or a surprise changes which posts are ditches" {
   set_time_limit(240s)
   tab = open_list([])
   tab.click(each("Copy Home Paddock", "Copy Dingo Fence"))
-  var ditches = ditch_posts(tab), generator = random.new(1)
+  var ditches = ditches_in_editor(tab), generator = random.new(1)
   for _ in 0..80 {
     match generator.below(12) {
       0..=3 => tab.type("Posts", "{generator.below(110)}")
@@ -173,7 +169,7 @@ test "whatever is typed in Posts, only a switch or a surprise changes which post
       8 => if tab.is_enabled("Surprise me") {
         tab.click("Surprise me")
         wait(100ms)
-        ditches = ditch_posts(tab)
+        ditches = ditches_in_editor(tab)
       }
       else => {
         post = 1 + generator.below(tab.count(css(".posts button")))
@@ -184,7 +180,7 @@ test "whatever is typed in Posts, only a switch or a surprise changes which post
 
     finish = tab.count(css(".posts button")) + 1
     showing = ditches.filter(post => post < finish).sorted()
-    expect ditch_posts(tab) == showing
+    expect ditches_in_editor(tab) == showing
 
     typed = tab.value("Posts").to_int() else 0
     is_too_wide = showing.any(post => [1, 2, 3, 4, 5].all(gap => showing.has(post + gap)))
@@ -211,7 +207,7 @@ test "each surprise is a new fence of the present length, and takes none of the 
   set_time_limit(120s)
   tab = edit_creek()
   tab.type("Posts", "23")
-  var seen = Set.of([Text(creek_ditches)])
+  var seen = Set.of([creek_ditches])
   for _ in 0..3 {
     tab.click("Surprise me")
     wait(100ms)
@@ -252,7 +248,7 @@ test "a thirteenth is refused and stays in the editor, and one of the twelve kee
   switch_posts(tab, [1])
   save_as(tab, "One more")
   expect refusals(tab) == ["You already have 12 fences, which is all that can be kept."]
-  expect ditches_in_editor(tab) == "1 {creek_ditches}"
+  expect ditches_in_editor(tab) == [1] + creek_ditches
 
   tab.click("Cancel")
   tab.click("Edit Creek 4")
@@ -293,7 +289,7 @@ test "the posts can be switched from the keyboard" {
     tab.press(key)
   }
 
-  expect ditches_in_editor(tab) == "1 3 38 39"
+  expect ditches_in_editor(tab) == [1, 3, 38, 39]
 }
 
 test "the longest fence can be built by touch on a phone 320 pixels wide" {
@@ -306,7 +302,7 @@ test "the longest fence can be built by touch on a phone 320 pixels wide" {
   tab.type("Posts", "100")
   for post in [1, 50, 99] { tab.tap("Ditch at post {post}") }
 
-  expect ditches_in_editor(tab) == "1 50 99" and not tab.overflows_horizontally(css(".editor"))
+  expect ditches_in_editor(tab) == [1, 50, 99] and not tab.overflows_horizontally(css(".editor"))
   expect tab.bounding_boxes(css(".posts button")).all(box => {
     box.x >= 0.0 and box.x + box.width <= 320.0 and min(box.width, box.height) >= 38.0
   })

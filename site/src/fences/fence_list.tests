@@ -1,8 +1,8 @@
 import json
 import test_tabs { BrowserTab, css, wait }
 import ../helpers {
-  LoadedCup, commentary, creek, hop, open_list, open_page, own_fences, rest, saved_fence,
-  start_race,
+  LoadedCup, commentary, creek, gamble_labels, hop, open_list, open_page, own_fences, rest,
+  saved_fence, start_race,
 }
 import ../rules/cup { Cup }
 import ../rules/dice { Roll }
@@ -89,8 +89,8 @@ test "a race on Creek goes the same way, whether or not another tab edits and de
   expect commentary(tab)[0] == "Boomer rested at post 8."
   for _ in 0..2 { hop(tab) }
   expect commentary(tab) == ["Rusty hopped 12 posts and is home.", "Rusty wins!"]
-  expect tab.count(css(".gamble")) == 4 and tab.texts(css(".fence-name")) == ["Creek"]
-  expect List.filled_by(4, at => tab.name_of(css(".gamble:nth-of-type({at + 1})"))) == [
+  expect tab.texts(css(".fence-name")) == ["Creek"]
+  expect gamble_labels(tab) == [
     "1. Rusty at post 2: Too careful",
     "2. Boomer at post 2: Worth it",
     "3. Boomer at post 8: Wise rest",

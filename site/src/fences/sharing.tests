@@ -29,7 +29,7 @@ test "in another browser, a link opens that very fence, and Cancel leaves no tra
   waiting = commentary(other)
   other.visit("/?{query_in(tab.value("Link"))}")
   expect other.value("Name") == "Mum & Dad's #1" and other.value("Posts") == "28"
-  expect ditches_in_editor(other) == "3 6 8 9 10 12 13 14 15 17 18 20 23 26 27"
+  expect ditches_in_editor(other) == [3, 6, 8, 9, 10, 12, 13, 14, 15, 17, 18, 20, 23, 26, 27]
 
   // Outside the editor, this key would keep a die.
   other.click(css(".editor h2"))

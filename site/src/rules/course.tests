@@ -1,12 +1,9 @@
+import ../helpers { firm_posts }
 import ./chance { one_percent }
 import ./dice { Die }
 import ./kangaroo { Kangaroo, resting_at }
 import ./odds { Odds }
 import ./race { Race }
-
-fn firm_posts(fence: Fence) -> List<Int> {
-  List.filled_by(fence.finish(), post => post).filter(post => not fence.is_ditch(post))
-}
 
 test "more spring means more danger, on average" {
   course = standard[each(0..3)]

@@ -1,5 +1,5 @@
 import random
-import ../helpers { extreme_fences }
+import ../helpers { extreme_fences, firm_posts }
 import ./course { Course }
 
 fn fraction(chance: Int) -> F64 { F64(chance) / F64(certain) }
@@ -100,10 +100,6 @@ fn after_turn(odds: Odds, post: Post, waiting_at: Post) -> F64 {
   1.0 - fraction(
     odds.outlook(Standing { mover: resting_at(waiting_at), waiting_at: post }).if_hopping
   )
-}
-
-fn firm_posts(fence: Fence) -> List<Int> {
-  List.filled_by(fence.finish(), post => post).filter(post => not fence.is_ditch(post))
 }
 
 // Random races seldom have one kangaroo far ahead, or much at stake.

@@ -1,9 +1,9 @@
 import json
 import test_tabs { css }
-import ../helpers { open_page, triples }
+import ../helpers { hops_of, open_page, triples }
 import ../rules/design { Design }
 import ../rules/fence { Fence }
-import ../rules/race { Move, Side }
+import ../rules/race { Side }
 import ../saved { SavedRace }
 import ../setup { Opponent, Setup }
 
@@ -18,7 +18,7 @@ test "whoever wins, and by however much, no label or text tells of a post past t
   )
 
   // These land on posts 6, 18 and 30.
-  moves = triples([6, 6, 6]).flat_map(roll => [Move.roll(roll), :keep(0)])
+  moves = hops_of(triples([6, 6, 6]))
   tab = open_page()
   for finish in 20..=30 {
     bare = Design { name: "Bare", fence: Fence(".".repeat(finish)) }
