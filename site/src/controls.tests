@@ -1,6 +1,7 @@
 import test_tabs { BoundingBox, css, wait }
 import ./helpers {
-  LoadedCup, commentary, hop, open_page, rest, roll, start_race, triples, winning_run,
+  LoadedCup, comeback, commentary, hop, open_page, race_to_mistys_last_hop, rest, roll, start_race,
+  triples, winning_run,
 }
 import ./rules/cup { Cup }
 
@@ -57,6 +58,15 @@ test "the rival's turn doesn't disturb someone who's setting up a race"
   tab.focus("Your kangaroo")
   wait(10s)
   expect tab.is_focused("Your kangaroo") and Cup.roll.calls.size == 2
+}
+
+test "a die that reaches the finish says that it wins the race"
+    with Cup = LoadedCup { rolls: comeback } {
+  set_time_limit(120s)
+  tab = race_to_mistys_last_hop()
+  roll(tab)
+  expect tab.texts(css(".die strong")) == ["Home!", "Home!", "Home!"]
+  expect tab.texts(css(".die small")) == ["wins the race", "wins the race", "wins the race"]
 }
 
 // Rusty ends up at post 52, where a hop wins 99.954% of races.

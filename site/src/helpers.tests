@@ -71,6 +71,19 @@ pub fn start_race(opponent: Opponent, course: Course = :rabbit) -> BrowserTab {
 // These run the Rabbit Fence in one turn, by posts 6, 15, 24, 33, 42, 52 and 62.
 pub const winning_run = triples([6, 3, 6, 3, 6, 4, 6])
 
+// Rusty rests at post 4, and Misty then runs home.
+pub const comeback = triples([4]) + winning_run
+
+// Plays all of `comeback` but its last roll, from a cup that's loaded with it.
+pub fn race_to_mistys_last_hop() -> BrowserTab {
+  tab = start_race(:friend)
+  hop(tab)
+  rest(tab)
+  for _ in 0..6 { hop(tab) }
+
+  tab
+}
+
 pub fn triples(faces: [Die]) -> List<Roll> { faces.map(die => [die, die, die]) }
 
 // The moves that roll each of these, and keep its left die.

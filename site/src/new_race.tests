@@ -1,11 +1,41 @@
 import test_tabs { BoundingBox, BrowserTab, css, wait }
-import ./helpers { LoadedCup, creek, open_list, roll, triples }
+import ./helpers {
+  LoadedCup, comeback, commentary, creek, hop, open_list, race_to_mistys_last_hop, roll, save_as,
+  start_race, triples,
+}
 import ./rules/cup { Cup }
 
 with test_tabs
 with Cup = LoadedCup { rolls: triples([1]) }
 
 const warning = "This ends the race that's under way."
+
+test "the side that went second starts a rematch, but Rusty starts a new race"
+    with Cup = LoadedCup { rolls: comeback } {
+  set_time_limit(120s)
+  tab = race_to_mistys_last_hop()
+  hop(tab)
+  tab.click("Race again")
+  expect commentary(tab)[1] == "Misty, roll to hop"
+  for target in ["New race", "Start"] { tab.click(target) }
+  expect commentary(tab)[1] == "Rusty, roll to hop"
+}
+
+test "New race opens on the race's fence, or on the Rabbit Fence once that has been renamed" {
+  set_time_limit(120s)
+  tab = start_race(:boomer, :own(creek()))
+  tab.click("New race")
+  expect tab.is_checked("Creek 20 posts")
+  tab.click("Edit Creek")
+  expect tab.texts(css(".editor h2")) == ["Edit fence"]
+  save_as(tab, "Brook")
+  expect tab.is_checked("Brook 20 posts")
+
+  tab.click("Cancel")
+  expect tab.texts(css(".fence-name")) == ["Creek"]
+  tab.click("New race")
+  expect tab.is_checked("Rabbit Fence 60 posts")
+}
 
 // New race has just been opened, with twelve fences kept.
 fn crowded_dialog(width: Int, height: Int, is_under_way: Bool) -> BrowserTab {

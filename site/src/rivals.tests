@@ -2,7 +2,7 @@
 import test_tabs { BrowserTab, becomes_true, css, wait }
 import ./helpers {
   LoadedCup, commentary, creek, gamble_labels, hop, open_list, open_page, option_for, rest,
-  saved_moves, start_race,
+  saved_moves, start_race, triples,
 }
 import ./rules/cup { Cup }
 import ./rules/dice { Roll }
@@ -25,6 +25,16 @@ test "Joey is offered between Boomer and a friend, and Boomer is the default" {
   tab.click("Start")
   expect tab.texts(css(".lane > strong")) == ["Rusty", "Joey"]
   expect tab.texts(css(".lane.side-blue > strong")) == ["Joey"]
+}
+
+test "a rival that's free to rest is said to be weighing it up"
+    with Cup = LoadedCup { rolls: triples([3, 4]) } {
+  tab = open_page()
+  hop(tab)
+  expect becomes_true(5s, () => tab.is_visible("Boomer is weighing it up…"))
+  expect commentary(tab) == ["Boomer hopped 4 posts to post 4.", "Boomer is weighing it up…"]
+  wait(5s)
+  expect commentary(tab)[0] == "Boomer rested at post 4."
 }
 
 test "on Creek, Joey takes short hops, rests at a risk of 58% and gets home"

@@ -1,6 +1,9 @@
 import json
 import test_tabs { BrowserTab, css, open_tab, wait }
-import ../helpers { LoadedCup, gamble_labels, hop, hops_of, rest, start_race, triples, winning_run }
+import ../helpers {
+  LoadedCup, comeback, gamble_labels, hop, hops_of, race_to_mistys_last_hop, rest, start_race,
+  triples, winning_run,
+}
 import ../rules/cup { Cup }
 import ../rules/dice { Roll }
 import ../saved { SavedRace }
@@ -113,6 +116,32 @@ test "the table has the figures of each gamble" {
   expect cells.size == 12 * 9
   expect cells[7 * 9..8 * 9].join("|")
     == "8|Misty|20|14|58%|33.6%|44.5%|Hopped and fell|Not worth it"
+}
+
+test "the table is sorted by the chance of a hop, up and then down"
+    with Cup = LoadedCup { rolls: comeback } {
+  set_time_limit(120s)
+  tab = race_to_mistys_last_hop()
+  hop(tab)
+  tab.click("Every gamble in figures")
+  for order in ["2 1 4 3 6 5 7", "7 5 6 3 4 1 2"] {
+    tab.click(css("th button", text: "Hop wins"))
+    expect tab.texts(css("tbody td:first-child")).join(" ") == order
+  }
+}
+
+test "when the second side wins, the chart has the loser's toss-up, and the line falls to nothing"
+    with Cup = LoadedCup { rolls: comeback } {
+  set_time_limit(120s)
+  tab = race_to_mistys_last_hop()
+  hop(tab)
+  expect gamble_labels(tab)[0] == "1. Rusty at post 4: A toss-up"
+  expect tab.texts(css(".edge"))[0] == "−0.1"
+  expect tab.texts(css(".scorecard.side-red dd"))[0] == "1 of 1"
+  expect tab.texts(css(".scorecard.side-blue dd"))[0] == "5 of 6"
+  expect tab.name_of(css(".swings"))
+    == "The chance was 0.0% at its lowest and 54.7% at its highest."
+  expect tab.name_of(css(".lane.side-red svg")) == "Rusty last rested at post 4"
 }
 
 test "a tab that wakes to another finished race opens that race's chart afresh" {

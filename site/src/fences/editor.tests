@@ -16,6 +16,9 @@ fn edit_creek() -> BrowserTab {
 
 fn verdict(tab: BrowserTab) -> Text { tab.texts(css(".verdict p")).join(" ") }
 
+// The start and the finish have no button, so this is one less than the length.
+fn last_post_showing(tab: BrowserTab) -> Int { tab.count(css(".posts button")) }
+
 fn refusals(tab: BrowserTab) -> List<Text> { tab.texts(css(".editor [role=alert]")) }
 
 test "a fence that's built is listed fourth, in a second tab and after a reload too" {
@@ -99,7 +102,7 @@ test "shortening hides the ditches at or past the finish, and lengthening brings
   expect ditches_in_editor(tab) == before_28
   tab.type("Posts", "45")
   expect ditches_in_editor(tab) == before_28 + [28, 29, 31, 32, 33, 34, 36]
-  expect tab.count(css(".posts button")) == 44
+  expect last_post_showing(tab) == 44
 }
 
 test "the chance leaves out the hidden ditches" {
@@ -131,7 +134,7 @@ test "correcting a length loses no ditch, and a surprise forgets the hidden ones
   surprising = ditches_in_editor(tab)
   tab.type("Posts", "100")
   expect not dingo.starts_with(surprising) and ditches_in_editor(tab) == surprising
-  expect tab.count(css(".posts button")) == 99
+  expect last_post_showing(tab) == 99
 }
 
 test "hidden ditches aren't marked as too wide or saved, and don't outlast the editor" {
@@ -153,7 +156,7 @@ test "hidden ditches aren't marked as too wide or saved, and don't outlast the e
   expect tab.value("Link").ends_with("?fence=28,3,6,8-10,12-15,17-18,20,23-27&name=Short")
   for target in ["Close", "Edit Short"] { tab.click(target) }
   tab.type("Posts", "45")
-  expect ditches_in_editor(tab) == showing and tab.count(css(".posts button")) == 44
+  expect ditches_in_editor(tab) == showing and last_post_showing(tab) == 44
 }
 
 test "whatever is typed in Posts, only a switch or a surprise changes which posts are ditches" {
@@ -172,13 +175,13 @@ test "whatever is typed in Posts, only a switch or a surprise changes which post
         ditches = ditches_in_editor(tab)
       }
       else => {
-        post = 1 + generator.below(tab.count(css(".posts button")))
+        post = 1 + generator.below(last_post_showing(tab))
         switch_posts(tab, [post])
         if ditches.has(post) { ditches.retain(other => other != post) } else { ditches.push(post) }
       }
     }
 
-    finish = tab.count(css(".posts button")) + 1
+    finish = last_post_showing(tab) + 1
     showing = ditches.filter(post => post < finish).sorted()
     expect ditches_in_editor(tab) == showing
 
@@ -202,6 +205,25 @@ test "a length that isn't allowed can't be saved, and typing it loses no ditch" 
   }
 }
 
+test "a refused length shows the posts from before it was typed, or as they were at a switch" {
+  set_time_limit(120s)
+  tab = open_list([])
+  tab.click("Copy Dingo Fence")
+  tab.type("Posts", "250")
+  expect last_post_showing(tab) == 99
+  tab.press("backspace")
+  expect last_post_showing(tab) == 24 and tab.is_enabled("Save")
+  tab.press("backspace")
+  expect last_post_showing(tab) == 24 and tab.is_disabled("Save") and tab.is_disabled("Surprise me")
+
+  tab.press("5")
+  switch_posts(tab, [1])
+  tab.press_in("Posts", "0")
+  expect tab.value("Posts") == "250" and last_post_showing(tab) == 24
+  tab.type("Posts", "100")
+  expect ditches_in_editor(tab).size == 56
+}
+
 test "each surprise is a new fence of the present length, and takes none of the race's dice"
     with Cup = FairCup {} {
   set_time_limit(120s)
@@ -211,7 +233,7 @@ test "each surprise is a new fence of the present length, and takes none of the 
   for _ in 0..3 {
     tab.click("Surprise me")
     wait(100ms)
-    expect seen.add(ditches_in_editor(tab)) and tab.count(css(".posts button")) == 22
+    expect seen.add(ditches_in_editor(tab)) and last_post_showing(tab) == 22
     expect verdict(tab).starts_with("Going first wins 5") and tab.is_enabled("Save")
   }
 
@@ -223,9 +245,9 @@ test "a surprise that's still on its way doesn't undo a later edit" {
   tab = edit_creek()
   tab.click("Surprise me")
   if each(true, false) { switch_posts(tab, [1]) } else { tab.type("Posts", "30") }
-  edited = (ditches_in_editor(tab), tab.count(css(".posts button")))
+  edited = (ditches_in_editor(tab), last_post_showing(tab))
   wait(100ms)
-  expect (ditches_in_editor(tab), tab.count(css(".posts button"))) == edited
+  expect (ditches_in_editor(tab), last_post_showing(tab)) == edited
   expect edited.0.ends_with(creek_ditches)
 }
 

@@ -56,6 +56,21 @@ test "a link's fence doesn't replace one of the same name, and once saved isn't 
   expect tab.count(css(".editor")) == 0
 }
 
+test "a link's name is only checked at Save, and can be mended" {
+  set_time_limit(120s)
+  taken = "Another fence already has that name."
+  tab = open_tab("/?fence=20,3-7,10-13,15-19&name=rabbit+fence")
+  wait(100ms)
+  expect tab.texts(css(".editor h2")) == ["New fence"] and tab.value("Name") == "rabbit fence"
+  expect tab.is_visible("Going first wins 55.6%") and not tab.is_visible(taken)
+  tab.click("Save")
+  expect tab.is_visible(taken)
+  tab.type("Name", "Creek")
+  expect not tab.is_visible(taken)
+  tab.click("Save")
+  expect tab.texts(css(".new-race h2")) == ["New race"] and tab.is_checked("Creek 20 posts")
+}
+
 test "a bad link is refused, and the race and the list are as they were" {
   set_time_limit(120s)
   tab = open_list([creek()])
