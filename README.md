@@ -149,7 +149,7 @@ If the browser can't save, the page says so and the race goes on, but a reload g
 
 | In site/src | What it has |
 |-|-|
-| rules/ | The race, the odds, Boomer (rival.stet) and Joey, the review, and the rules for fences and their links, with no vars or views |
+| rules/ | The race, the odds, Boomer and Joey, the review, and the rules for fences and their links, with no vars or views |
 | logbook.stet | The race that's being run, the only ways to change it, and saving and loading it |
 | game.stet | Who moves when, and the timing of the moves |
 | fences/ | The editor, the list of fences, keeping them in the browser, and sharing |

@@ -1,12 +1,12 @@
 // The race that's on the screen, and the actions that move it on.
 import ./logbook
 import ./motion { Motion }
+import ./rules/boomer
 import ./rules/cup { Cup }
 import ./rules/dice { Slot }
 import ./rules/joey
 import ./rules/odds { Odds }
 import ./rules/race { Move, Race, Side }
-import ./rules/rival
 import ./setup { Setup }
 import ./sound
 
@@ -87,22 +87,22 @@ task rival_plays {
 fn move_for_rival() {
   // This race's rival is asked once, and the other isn't asked.
   spec opponent = old logbook.lineup.opponent
-  claim rival.next_move.calls.size == if opponent == :boomer { 1 } else { 0 }
+  claim boomer.next_move.calls.size == if opponent == :boomer { 1 } else { 0 }
   claim joey.next_move.calls.size == if opponent == :joey { 1 } else { 0 }
 
   // It's asked about the race as it stands, and is given this fence's odds.
   spec race = old logbook.story.now
   spec fence_odds = Odds(old logbook.lineup.course.fence())
   claim before joey.next_move(odds, asked) { asked == race and odds == fence_odds }
-  claim before rival.next_move(odds, asked) { asked == race and odds == fence_odds }
+  claim before boomer.next_move(odds, asked) { asked == race and odds == fence_odds }
 
   // Its answer is played, whatever it is, and no other dice are looked at.
   claim logbook.enter.calls.size == 1
   claim before logbook.enter(move) {
-    rival.next_move returned move or joey.next_move returned move
+    boomer.next_move returned move or joey.next_move returned move
   }
 
-  claim never uses Cup except [rival.next_move, joey.next_move]
+  claim never uses Cup except [boomer.next_move, joey.next_move]
 
   // Whichever rival it is, it only rests when its chances on this fence favor resting.
   spec outlook = fence_odds.outlook(race.standing)
@@ -112,7 +112,7 @@ fn move_for_rival() {
 
   if not @lineup.is_rival(@story.now.turn) { panic("the rival only moves on its own turn") }
   match @lineup.opponent {
-    :boomer => perform(rival.next_move(@chances, @story.now))
+    :boomer => perform(boomer.next_move(@chances, @story.now))
     :joey => perform(joey.next_move(@chances, @story.now))
     :friend => panic("a friend makes their own moves")
   }

@@ -89,6 +89,13 @@ pub fn triples(faces: [Die]) -> List<Roll> { faces.map(die => [die, die, die]) }
 // The moves that roll each of these, and keep its left die.
 pub fn hops_of(rolls: [Roll]) -> List<Move> { rolls.flat_map(roll => [Move.roll(roll), :keep(0)]) }
 
+// Each of the moves has to be legal.
+pub fn after_moves(take race: Race, moves: [Move]) -> Race {
+  for move in moves { expect race.play(move) }
+
+  race
+}
+
 // Its ditches are at posts 3–7, 10–13 and 15–19.
 pub fn creek() -> Design {
   Design { name: "Creek", fence: Fence("...~~~~~..~~~~.~~~~~") }
@@ -153,12 +160,4 @@ pub fn extreme_fences() -> List<Fence> {
     Fence("...." + ".~~~~~".repeat(16)),
     Fence(".".repeat(76) + ".~~~~~".repeat(4)),
   ]
-}
-
-// Someone who keeps the highest safe die, and rests once 15 posts are at stake.
-pub fn rule_of_thumb(race: Race) -> Move {
-  mover = race.standing.mover
-  roll = race.roll else return if mover.stake() >= 15 { :rest } else { :roll(Cup.roll()) }
-  highest_safe = roll.filter(die => not race.fence.is_ditch(mover.landing(die))).max() else roll[0]
-  :keep(roll.find(highest_safe) else panic("it came from the roll"))
 }

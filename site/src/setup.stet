@@ -35,6 +35,7 @@ pub fn Setup.start(self) -> Race {
   Race(@course.fence(), @first)
 }
 
+// A rival is an opponent that the page plays, so it's Boomer or Joey.
 pub fn Setup.is_rival(self, side: Side) -> Bool { side == :blue and @opponent != :friend }
 
 pub fn Setup.name_of(self, side: Side) -> Text {

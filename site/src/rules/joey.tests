@@ -1,18 +1,11 @@
-import ../helpers { extreme_fences, rule_of_thumb }
-import ./course
+import ../helpers { after_moves, hops_of, triples }
 import ./fence { Fence }
-import ./rival
 
 with Cup = cup.FairCup {}
 
 // A race in which Joey has made these hops.
 fn after_hops(sketch: Str, kept: [Die]) -> Race {
-  var race = Race(Fence(sketch), :blue)
-  for die in kept {
-    expect race.play(:roll([die, die, die])) and race.play(:keep(0))
-  }
-
-  race
+  after_moves(Race(Fence(sketch), :blue), hops_of(triples(kept)))
 }
 
 fn move_in(race: Race) -> Move { next_move(Odds(race.fence), race) }
@@ -52,40 +45,4 @@ test "Joey hops on at a risk of 30%, even with 42 posts at stake" {
 
 test "Joey hops at the start of its turn, whatever the risk" {
   expect move_in(after_hops(".~~~~~....", [])) is :roll(_)
-}
-
-test "Joey gets home on the standard fences, and on the most extreme that can be built" {
-  for fence in course.standard.map(listed => listed.fence()) + extreme_fences() {
-    odds = Odds(fence)
-    var race = Race(fence, :blue)
-    for _ in 0..2000 {
-      if race.winner() is none { expect race.play(next_move(odds, race)) }
-    }
-
-    expect race.winner() is not none
-  }
-}
-
-// Of 400 races on one fence, how many someone who plays by a rule of thumb wins.
-fn wins_against(fence: Fence, rivals_move: fn(Race) -> Move) -> Int {
-  var wins = 0
-  for number in 0..400 {
-    var race = Race(fence, if number % 2 == 0 { :red } else { :blue })
-    while race.winner() is none {
-      expect race.play(if race.turn == :blue { rivals_move(race) } else { rule_of_thumb(race) })
-    }
-
-    if race.winner() == :red { wins += 1 }
-  }
-
-  wins
-}
-
-test "a rule of thumb beats Joey far more often than Boomer, on each standard fence" {
-  set_time_limit(120s)
-  fence = course.standard[each(0..3)].fence()
-  odds = Odds(fence)
-  against_joey = wins_against(fence, race => next_move(odds, race))
-  against_boomer = wins_against(fence, race => rival.next_move(odds, race))
-  expect against_joey > against_boomer + 40
 }

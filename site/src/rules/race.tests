@@ -1,10 +1,7 @@
-// Posts 4, 5, 9 and 10 are ditches, and the finish is post 16.
-fn race_after(moves: [Move]) -> Race {
-  var race = Race(Fence("....~~...~~....."), :red)
-  for move in moves { expect race.play(move) }
+import ../helpers { after_moves }
 
-  race
-}
+// Posts 4, 5, 9 and 10 are ditches, and the finish is post 16.
+fn race_after(moves: [Move]) -> Race { after_moves(Race(Fence("....~~...~~....."), :red), moves) }
 
 test "the first hop covers the kept die alone, and the next adds that die" {
   first = race_after([:roll([1, 2, 3]), :keep(1)])

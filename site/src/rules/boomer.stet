@@ -25,15 +25,15 @@ pub fn next_move(odds: Odds, race: Race) -> Move {
   }
 
   if race.roll is some(roll) { return :keep(best_slot(odds, race.standing, roll)) }
-  if prefers_rest(odds, race.standing) { :rest } else { :roll(Cup.roll()) }
+  if prefers_rest(odds, race) { :rest } else { :roll(Cup.roll()) }
 }
 
-fn prefers_rest(odds: Odds, standing: Standing) -> Bool {
-  outlook = odds.outlook(standing)
-  standing.mover.spring is not none and outlook.if_resting > outlook.if_hopping
+fn prefers_rest(odds: Odds, race: Race) -> Bool {
+  outlook = odds.outlook(race.standing)
+  race.allows(:rest) and outlook.if_resting > outlook.if_hopping
 }
 
-// A tie goes to the higher die, so that the rival doesn't dawdle when it's sure to win.
+// A tie goes to the higher die, so that Boomer doesn't dawdle when it's sure to win.
 fn best_slot(odds: Odds, standing: Standing, roll: Roll) -> Slot {
   var best: Slot = 0
   for slot in 1..3 {
