@@ -8,6 +8,6 @@ pub view Strip(fence: Fence) {
     preserveAspectRatio="none"
     aria-hidden="true"
   >
-    for (first, size) in fence.ditch_spans() key first { <rect x={first} width={size} height="1"/> }
+    for ditch in fence.list_ditches() { <rect x={ditch.first} width={ditch.width()} height="1"/> }
   </svg>
 }

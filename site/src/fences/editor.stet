@@ -136,14 +136,14 @@ pub view Editor(draft: Draft, on.save: Text, on.cancel) {
 fn read_length(typed: Str) -> Length? { Length.of(try typed.trim().to_int()) }
 
 view WideDitches(fence: Fence) {
-  spans = design.too_wide_ditches(fence).map(((first, size)) => "{first}–{first + size - 1}")
+  ranges = design.too_wide_ditches(fence).map(ditch => "{ditch.first}–{ditch.last}")
 
-  if spans.is_empty() { return }
+  if ranges.is_empty() { return }
   <p class="danger">
-    if spans.size == 1 {
-      "The ditch at posts {spans[0]} is too wide. "
+    if ranges.size == 1 {
+      "The ditch at posts {ranges[0]} is too wide. "
     } else {
-      "The ditches at posts {spans.join(", ")} are too wide. "
+      "The ditches at posts {ranges.join(", ")} are too wide. "
     }
     {words.why_refused(:bad_layout)}
   </p>

@@ -21,7 +21,7 @@ pub view PostGrid(fence: Fence, on.switch: Post) {
         id="post-{post}"
         type="button"
         class="plain"
-        class.too-wide={@too_wide.any(((first, size)) => first <= post < first + size)}
+        class.too-wide={@too_wide.any(ditch => ditch.has(post))}
         aria-label="Ditch at post {post}"
         aria-pressed={fence.is_ditch(post)}
         on.click={on.switch(post)}

@@ -2,7 +2,7 @@
 import json { Json }
 import unicode
 import ./course
-import ./fence { Fence, Post }
+import ./fence { Ditch, Fence, Post }
 
 pub const fewest_posts = 20
 pub const most_posts = 100
@@ -70,9 +70,8 @@ pub proof fn strands_nobody(fence: Fence, post: Post) {
   }
 }
 
-// Each as its first post and the number of posts that it covers.
-pub fn too_wide_ditches(fence: Fence) -> List<(Int, Int)> {
-  fence.ditch_spans().filter(((_, size)) => size > widest_ditch)
+pub fn too_wide_ditches(fence: Fence) -> List<Ditch> {
+  fence.list_ditches().filter(ditch => ditch.width() > widest_ditch)
 }
 
 pub fn fits_as_name(name: Str) -> Bool { 1 <= unicode.trim(name).char_count() <= longest_name }

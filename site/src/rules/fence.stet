@@ -4,6 +4,13 @@ import json { Json }
 // Posts are counted from the start, which is post 0.
 pub type Post = Size
 
+// An unbroken stretch of ditch, from its first post to its last, which may be the same one.
+pub data Ditch { key first: Int, last: Int }
+
+pub fn Ditch.width(self) -> Int { @last - @first + 1 }
+
+pub fn Ditch.has(self, post: Int) -> Bool { @first <= post <= @last }
+
 pub type Fence { ditches: List<Bool> }
   // This names the field, because JSON's reader doesn't test a claim that calls Fence's methods.
   claim @ditches.size > 0 and not @ditches[0]
@@ -22,15 +29,12 @@ pub fn Fence.new(sketch: Str) -> Fence {
   Fence { ditches: sketch.bytes.map(mark => mark == '~') }
 }
 
-// Each span is a ditch's first post and its last. The start is firm, whatever they say.
-pub fn Fence.with_ditches(finish: Post, spans: [(Int, Int)]) -> Fence {
+// The start is firm, even if one of the ditches covers it.
+pub fn Fence.with_ditches(finish: Post, ditches: [Ditch]) -> Fence {
   require finish > 0
 
   Fence {
-    ditches: List.filled_by(
-      finish,
-      post => post > 0 and spans.any(span => span.0 <= post <= span.1),
-    ),
+    ditches: List.filled_by(finish, post => post > 0 and ditches.any(ditch => ditch.has(post))),
   }
 }
 
@@ -58,31 +62,35 @@ pub fn Fence.with_finish(self, finish: Post) -> Fence {
   Fence { ditches: List.filled_by(finish, post => @is_ditch(post)) }
 }
 
-// Each unbroken stretch of ditch, as its first post and the number of posts that it covers.
-pub fn Fence.ditch_spans(self) -> List<(Int, Int)> {
-  // The spans leave out no ditch, and cover no firm ground.
+// They're in order from the start.
+pub fn Fence.list_ditches(self) -> List<Ditch> {
+  // The list leaves out no ditch, and covers no firm ground.
   claim every post in 0..@finish() { @is_ditch(post) == covers(result, post) }
-  claim every span in result { span.0 > 0 and span.1 > 0 and span.0 + span.1 <= @finish() }
+  claim every ditch in result { 0 < ditch.first <= ditch.last < @finish() }
 
-  var spans = List<(Int, Int)>(), first = 0
+  var found = List<Ditch>(), first = 0
   for post in 1..@finish() {
     spec open_from = if @is_ditch(post - 1) and @is_ditch(post) { first } else { post }
 
     invariant 0 <= open_from <= post and every wet in open_from..post { @is_ditch(wet) }
     invariant every seen in 0..@finish() {
-      covers(spans, seen) == (seen < open_from and @is_ditch(seen))
+      covers(found, seen) == (seen < open_from and @is_ditch(seen))
     }
 
     if not @is_ditch(post) { continue }
     if not @is_ditch(post - 1) { first = post }
-    if not @is_ditch(post + 1) { spans.push((first, post + 1 - first)) }
+    if not @is_ditch(post + 1) { found.push(Ditch { first, last: post }) }
   }
 
-  spans
+  found
 }
 
-spec fn covers(spans: [(Int, Int)], post: Int) -> Bool {
-  any span in spans { span.0 <= post < span.0 + span.1 }
+spec fn covers(ditches: [Ditch], post: Int) -> Bool {
+  any ditch in ditches { ditch.first <= post <= ditch.last }
 }
 
-expect Fence(".~..~~~.~~").ditch_spans() == [(1, 1), (4, 3), (8, 2)]
+test "a fence lists each of its ditches whole, and in order" {
+  ditches = Fence(".~..~~~.~~").list_ditches()
+  expect ditches.map(ditch => (ditch.first, ditch.last)) == [(1, 1), (4, 6), (8, 9)]
+  expect ditches.map(ditch => ditch.width()) == [1, 3, 2]
+}

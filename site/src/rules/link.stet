@@ -1,7 +1,7 @@
 // A fence in an address's query, as in "fence=20,3-7,10-13,15-19&name=Creek".
 import url
 import ./design { Design, Length, is_allowed }
-import ./fence { Fence }
+import ./fence { Ditch, Fence }
 
 // The name isn't checked until the fence is saved, so that a bad one can be mended.
 pub type Link = no_fence | refused | offers(name: Text, fence: Fence)
@@ -23,19 +23,18 @@ pub fn read(query: Str) -> Link {
 fn layout_text(fence: Fence) -> Text {
   claim is_plain(result)
   claim result.parts(',')
-    == [signed_decimal(fence.finish())] + fence.ditch_spans().map(span => written(span))
+    == [signed_decimal(fence.finish())] + fence.list_ditches().map(ditch => written(ditch))
 
   var text = "{fence.finish()}"
-  for span in fence.ditch_spans() { text += ",{ditch_text(span)}" }
+  for ditch in fence.list_ditches() { text += ",{ditch_text(ditch)}" }
 
   text
 }
 
-fn ditch_text(span: (Int, Int)) -> Text {
-  claim result == written(span)
+fn ditch_text(ditch: Ditch) -> Text {
+  claim result == written(ditch)
 
-  (first, last) = (span.0, span.0 + span.1 - 1)
-  if first == last { "{first}" } else { "{first}-{last}" }
+  if ditch.first == ditch.last { "{ditch.first}" } else { "{ditch.first}-{ditch.last}" }
 }
 
 // A layout has just one text. So writing it out again shows up any ditch that was garbled, out of
@@ -47,9 +46,9 @@ fn read_layout(text: Str) -> Fence? {
   if is_allowed(fence) and layout_text(fence) == text { fence } else { none }
 }
 
-fn read_ditch(text: Str) -> (Int, Int)? {
+fn read_ditch(text: Str) -> Ditch? {
   (first, last) = text.cut('-')
-  (try first.to_int(), try (last else first).to_int())
+  Ditch { first: try first.to_int(), last: try (last else first).to_int() }
 }
 
 pub proof fn gives_back_what_was_shared(shared: Design) {
@@ -65,16 +64,11 @@ proof fn layout_reads_back(fence: Fence) {
 
   // Each ditch is read back from its part, and together they cover the same posts.
   parts = layout_text(fence).split(',').list()
-  spans = fence.ditch_spans()
-  prove every at, span in spans {
-    read_ditch(parts[1..][at]) == some((span.0, span.0 + span.1 - 1))
-  }
+  ditches = fence.list_ditches()
+  prove every at, ditch in ditches { read_ditch(parts[1..][at]) == ditch }
 
   found = parts[1..].filter_map(part => read_ditch(part))
-  prove every span in spans {
-    any ditch in found { ditch.0 == span.0 and ditch.1 == span.0 + span.1 - 1 }
-  }
-
+  prove every ditch in ditches { found.has(ditch) }
   prove every post in 0..fence.finish() {
     Fence.with_ditches(fence.finish(), found).is_ditch(post) == fence.is_ditch(post)
   }
@@ -99,12 +93,12 @@ spec fn is_plain(text: [u8]) -> Bool {
   every byte in text { byte is not '%' | '+' | '&' }
 }
 
-spec fn written(span: (Int, Int)) -> [u8] {
+spec fn written(ditch: Ditch) -> [u8] {
   claim is_plain(result) and not result.has(',')
 
-  if span.1 == 1 {
-    signed_decimal(span.0)
+  if ditch.first == ditch.last {
+    signed_decimal(ditch.first)
   } else {
-    signed_decimal(span.0) + "-" + signed_decimal(span.0 + span.1 - 1)
+    signed_decimal(ditch.first) + "-" + signed_decimal(ditch.last)
   }
 }

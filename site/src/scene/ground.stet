@@ -1,5 +1,5 @@
 // The fence itself, and the ditches in front of it.
-import ../rules/fence { Fence }
+import ../rules/fence { Ditch, Fence }
 import ./finish { Homestead }
 import ./layout { ground, post_gap, x_of }
 
@@ -18,7 +18,7 @@ pub view Ground(fence: Fence) {
     <rect class="deep-earth" y="52" width={length} height="48"/>
     <rect class="turf" y="-4" width={length} height="11"/>
   </g>
-  for (first, size) in fence.ditch_spans() key first { <Ditch first={first} size={size}/> }
+  for ditch in fence.list_ditches() { <Water ditch={ditch}/> }
   for post in 0..fence.finish() {
     if not fence.is_ditch(post) {
       <path
@@ -37,13 +37,13 @@ view FencePost(post: Int) {
   </g>
 }
 
-view Ditch(first: Int, size: Int) {
-  live across = size * post_gap
+view Water(ditch: Ditch) {
+  live across = ditch.width() * post_gap
 
-  <g class="ditch" transform="translate({x_of(first) - post_gap / 2} {ground - 4})">
+  <g class="ditch" transform="translate({x_of(ditch.first) - post_gap / 2} {ground - 4})">
     <path class="bank" d="M 0 0 l 5 36 q 2 12 14 12 H {@across - 19} q 12 0 14 -12 l 5 -36 z"/>
     <path class="water" d="M 3 21 l 2 15 q 2 12 14 12 H {@across - 19} q 12 0 14 -12 l 2 -15 z"/>
-    for i in 0..size {
+    for i in 0..ditch.width() {
       <path class="ripple" d="M {i * post_gap + 13} {31 + i % 2 * 6} q 5 -4 10 0 t 10 0"/>
     }
   </g>
