@@ -2,7 +2,8 @@
 import icons { Icon }
 import unicode
 import worker
-import ../rules/design { Design, Length }
+import ../rules/design { Design }
+import ../rules/edited_layout { EditedLayout }
 import ../rules/fence { Fence, Post }
 import ../rules/shelf { Refusal }
 import ../rules/surprise
@@ -18,42 +19,20 @@ pub data Draft { name: Text = "", fence: Fence = Fence(".".repeat(40)), replacin
 // `on.save` is given the name that the fence was kept under.
 pub view Editor(draft: Draft, on.save: Text, on.cancel) {
   var name = draft.name
-  var typed_length = "{draft.fence.finish()}"
+  var layout = EditedLayout(draft.fence)
   var refusal: Refusal? = none
 
-  // The layout is as long as any fence can be, and the finish only says how much of it shows.
-  var layout = draft.fence.with_finish(design.most_posts)
-  var finish = draft.fence.finish()
-
-  // The finish as it was, if the last change was a digit of the length.
-  var before_last_digit: Post? = none
-
-  live fence = @layout.with_finish(@finish)
-  live length = read_length(@typed_length)
-  live is_allowed = @length is not none and design.is_allowed(@fence)
+  live fence = @layout.showing()
+  live is_length_refused = @layout.length() is none
+  live can_save = not @is_length_refused and design.is_allowed(@fence)
 
   fn type_length(typed: Text) {
     lay_out_surprise.stop()
-    move_finish(typed)
-  }
-
-  fn move_finish(typed: Text) {
-    claim @layout == old @layout
-
-    // A refused length such as 250 goes on showing what was there, and not 25 posts.
-    if @before_last_digit.take() is some(earlier) and typed.starts_with(@typed_length) {
-      @finish = earlier
-    }
-
-    @typed_length = typed
-    posts = @length else return
-    @before_last_digit = @finish
-    @finish = posts
+    @layout.type_length(typed)
   }
 
   fn switch(post: Post) {
     lay_out_surprise.stop()
-    @before_last_digit = none
     @layout.switch(post)
   }
 
@@ -61,13 +40,12 @@ pub view Editor(draft: Draft, on.save: Text, on.cancel) {
   action lay_out_surprise() {
     restart if running
 
-    posts = @length else return
+    posts = @layout.length() else return
     seed = Random.below(1_000_000_000)
 
     // If no worker can be loaded, the page does the work itself.
     found = await worker.run(() => surprise.lay_out(posts, seed)) else surprise.lay_out(posts, seed)
-    @layout = found.with_finish(design.most_posts)
-    @before_last_digit = none
+    @layout.replace_with(found)
   }
 
   fn save() {
@@ -94,14 +72,14 @@ pub view Editor(draft: Draft, on.save: Text, on.cancel) {
           <input
             inputmode="numeric"
             autocomplete="off"
-            aria-invalid={@length is none}
-            value={@typed_length}
+            aria-invalid={@is_length_refused}
+            value={@layout.typed_length}
             on.input={type_length(value)}
           />
         </label>
         <button
           type="button"
-          disabled={@length is none}
+          disabled={@is_length_refused}
           aria-busy={lay_out_surprise.running}
           on.click={lay_out_surprise()}
         >
@@ -113,27 +91,25 @@ pub view Editor(draft: Draft, on.save: Text, on.cancel) {
       <div class="summary">
         <Strip fence={@fence}/>
         <div class="verdict" role="status">
-          if @length is none {
+          if @is_length_refused {
             <p class="danger">
               "A fence has a whole number of posts, from {design.fewest_posts} to {design.most_posts}."
             </p>
           }
           <WideDitches fence={@fence}/>
-          if @is_allowed { <FirstChance fence={@fence}/> }
+          if @can_save { <FirstChance fence={@fence}/> }
         </div>
         if @refusal is some(why) {
           <p class="danger" role="alert">{words.why_refused(why)}</p>
         }
         <div class="row">
           <button type="button" class="end" on.click={on.cancel()}>"Cancel"</button>
-          <button class="primary" disabled={not @is_allowed}>"Save"</button>
+          <button class="primary" disabled={not @can_save}>"Save"</button>
         </div>
       </div>
     </form>
   </dialog>
 }
-
-fn read_length(typed: Str) -> Length? { Length.of(try typed.trim().to_int()) }
 
 view WideDitches(fence: Fence) {
   ranges = design.too_wide_ditches(fence).map(ditch => "{ditch.first}–{ditch.last}")
