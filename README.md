@@ -151,7 +151,9 @@ If the browser can't save, the page says so and the race goes on, but a reload g
 |-|-|
 | rules/ | The race, the odds, Boomer and Joey, the review, and the rules for fences and their links, with no vars or views |
 | logbook.stet | The race that's being run, the only ways to change it, and saving and loading it |
-| game.stet | Who moves when, and the timing of the moves |
+| game.stet | Who may move |
+| rivals.stet | Playing a rival's turns, and handing that between tabs |
+| stage.stet | Acting out each move, with its timing and its sounds |
 | fences/ | The editor, the list of fences, keeping them in the browser, and sharing |
 | scene/ | The picture of the fence |
 | afterward/ | The charts |

@@ -5,15 +5,16 @@ import ./preferences
 import ./rules/chance { Chance }
 import ./rules/dice { Die, Slot }
 import ./rules/race { Race }
+import ./stage
 import ./words
 
-live mover = game.now.standing.mover
+live mover = stage.race.standing.mover
 
 live next_control: Str? = if game.can_roll {
   "roll"
 } else if game.can_keep {
   "tray"
-} else if game.now.winner() is not none {
+} else if stage.race.winner() is not none {
   "see-gambles"
 } else {
   none
@@ -29,9 +30,9 @@ pub view Controls() {
     if Window.find("header :focus", "id").is_empty() { Window.focus(id) }
   }
 
-  <div class="controls side-{game.now.turn.name}">
+  <div class="controls side-{stage.race.turn.name}">
     <Commentary/>
-    if game.now.winner() is none {
+    if stage.race.winner() is none {
       <Tray/>
       <Choices/>
     } else {
@@ -53,18 +54,18 @@ fn show_gambles() {
 view Commentary() {
   <div class="commentary" role="status">
     <p>
-      if game.last_step is some(step) {
+      if stage.last_step is some(step) {
         {words.what_happened(step, game.name_of(step.before.turn))}
       } else {
-        "The first kangaroo to reach post {game.now.fence.finish()} wins."
+        "The first kangaroo to reach post {stage.race.fence.finish()} wins."
       }
     </p>
     <h2>
-      name = game.name_of(game.now.turn)
+      name = game.name_of(stage.race.turn)
       if game.is_rivals_turn {
-        {words.rivals_turn(game.now, name)}
+        {words.rivals_turn(stage.race, name)}
       } else {
-        {words.what_next(game.now, name)}
+        {words.what_next(stage.race, name)}
       }
     </h2>
   </div>
@@ -81,7 +82,7 @@ view Tray() {
     </div>
     <span class="plus">"+"</span>
     for slot in 0..3 {
-      if game.now.roll is some(roll) {
+      if stage.race.roll is some(roll) {
         <RolledDie slot={slot} die={roll[slot]}/>
       } else {
         <div>
@@ -98,13 +99,13 @@ view BigDie(die: Die?) {
 }
 
 view RolledDie(slot: Slot, die: Die) {
-  live caption = describe_keeping(game.now, die)
+  live caption = describe_keeping(stage.race, die)
 
   <button
     class="plain die"
-    class.wet={game.now.fence.is_ditch(@mover.landing(die))}
-    class.rolling={game.acting == :rolling}
-    class.passed-over={game.acting.kept_slot() is some(kept) and kept != slot}
+    class.wet={stage.race.fence.is_ditch(@mover.landing(die))}
+    class.rolling={stage.motion == :rolling}
+    class.passed-over={stage.motion.kept_slot() is some(kept) and kept != slot}
     aria-label="Keep the {die}: {@caption.0}, {@caption.1}"
     disabled={not game.can_keep}
     on.click={game.choose(:keep(slot))}
@@ -122,7 +123,7 @@ fn describe_keeping(race: Race, die: Die) -> (Text, Text) {
   if race.fence.is_ditch(landing) { return ("Ditch", "back to {landed.post}") }
   if landing >= race.fence.finish() { return ("Home!", "wins the race") }
   if preferences.shows_odds {
-    return ("Post {landing}", wins(game.chances.if_keeping(race.standing, die)))
+    return ("Post {landing}", wins(game.odds.if_keeping(race.standing, die)))
   }
 
   ("Post {landing}", "then {words.risk(landed.doomed_rolls(race.fence))} risk")
@@ -132,12 +133,12 @@ fn wins(chance: Chance) -> Text { "wins {words.percent(chance)}" }
 
 view Choices() {
   live outlook = if preferences.shows_odds and game.can_rest {
-    game.chances.outlook(game.now.standing)
+    game.odds.outlook(stage.race.standing)
   } else {
     none
   }
 
-  live doomed = @mover.doomed_rolls(game.now.fence)
+  live doomed = @mover.doomed_rolls(stage.race.fence)
 
   <div class="choices">
     <button id="roll" disabled={not game.can_roll} on.click={game.choose(:roll)}>

@@ -150,13 +150,18 @@ test "a race of random keys and reloads goes as the model says, and so does its 
   (opponent, name) = each((Opponent.boomer, "Boomer"), (:joey, "Joey"), (:friend, "Misty"))
   tab = start_race(opponent, :paddock)
 
-  odds = Odds(Fence(paddock))
+  paddock_odds = Odds(Fence(paddock))
   keys = ["h", "h", "r", "1", "2", "3"]
   var model = Model { runners: [Runner { name: "Rusty" }, Runner { name }] }
   var generator = random.new(1)
   while not model.is_over() {
     // Half of the keys are good moves, or two careless friends would take too long to get home.
-    key = if generator.below(2) == 0 { model.best_key(odds) } else { keys[generator.below(6)] }
+    key = if generator.below(2) == 0 {
+      model.best_key(paddock_odds)
+    } else {
+      keys[generator.below(6)]
+    }
+
     tab.press(key)
     if model.press(key) {
       wait(200ms)
@@ -170,7 +175,11 @@ test "a race of random keys and reloads goes as the model says, and so does its 
       wait(1m)
       while model.is_rivals_turn() {
         expect model.press(
-          if opponent == :joey { model.joeys_key(odds) } else { model.best_key(odds) }
+          if opponent == :joey {
+            model.joeys_key(paddock_odds)
+          } else {
+            model.best_key(paddock_odds)
+          }
         )
       }
     }
@@ -179,6 +188,6 @@ test "a race of random keys and reloads goes as the model says, and so does its 
     expect Cup.roll.calls.size == model.rolls_used()
   }
 
-  expect_same_chart(tab, model.calls, odds)
+  expect_same_chart(tab, model.calls, paddock_odds)
   expect Set.of(model.calls.map(call => call.deed)).size == 3
 }

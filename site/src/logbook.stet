@@ -9,34 +9,39 @@ import ./setup { Setup }
 
 live last_race = storage.slot("race", SavedRace {}, on.outside_change: game.follow_other_tab())
 
-pub var lineup = @last_race.value.lineup
-pub var story = @last_race.value.replay()
+pub var setup = @last_race.value.setup
+pub var history = @last_race.value.replay()
+
+// This is true from when another tab saves until this one next does. Meanwhile, this tab leaves a
+// rival's moves to that one, for as long as they keep coming.
+pub var was_last_saved_elsewhere = false
 
 pub fn begin(chosen: Setup) {
-  claim @lineup == chosen and @story.steps.is_empty() and @story.now == chosen.start()
+  claim @setup == chosen and @history.steps.is_empty() and @history.now == chosen.start()
 
-  @lineup = chosen
-  @story = History(chosen.start())
+  @setup = chosen
+  @history = History(chosen.start())
 }
 
 pub fn enter(move: Move) {
-  claim is_after_playing(old @story, move, @story) and @lineup == old @lineup
-  claim @story.now.fence == (old @story).now.fence
+  claim is_after_playing(old @history, move, @history) and @setup == old @setup
+  claim @history.now.fence == (old @history).now.fence
 
-  @story.play(move)
+  @history.play(move)
 }
 
 // If the save has been erased or can't be read, the race on the screen is the only copy, and stays.
 pub fn load() {
-  claim if old @last_race.found is some(kept) {
-    @lineup == kept.lineup and @story == kept.replay()
+  claim if old @last_race.found is some(saved) {
+    @setup == saved.setup and @history == saved.replay()
   } else {
-    @lineup == old @lineup and @story == old @story
+    @setup == old @setup and @history == old @history
   }
 
-  kept = @last_race.found else return
-  @lineup = kept.lineup
-  @story = kept.replay()
+  @was_last_saved_elsewhere = true
+  saved = @last_race.found else return
+  @setup = saved.setup
+  @history = saved.replay()
 }
 
 // A browser may freeze a hidden tab, which then doesn't hear what the others save.
@@ -49,12 +54,13 @@ task catch_up_on_waking {
 
 pub fn save() {
   claim store called
-  claim before store(kept) {
-    kept.lineup == old @lineup and kept.moves == (old @story).steps.map(step => step.move)
+  claim before store(saved) {
+    saved.setup == old @setup and saved.moves == (old @history).steps.map(step => step.move)
   }
 
-  store(SavedRace { lineup: @lineup, moves: @story.steps.map(step => step.move) })
+  store(SavedRace { setup: @setup, moves: @history.steps.map(step => step.move) })
+  @was_last_saved_elsewhere = false
 }
 
 // A claim can't name a slot's own `set`.
-fn store(kept: SavedRace) { @last_race.set(kept) }
+fn store(saved: SavedRace) { @last_race.set(saved) }

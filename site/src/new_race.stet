@@ -5,14 +5,15 @@ import ./fences/fence_list { FenceList }
 import ./fences/kept
 import ./fences/sharing { Share }
 import ./game
+import ./logbook
 import ./rules/course { Course }
 import ./rules/design { Design }
 import ./setup { Opponent, Setup, default_name }
 
 pub view NewRace(fence_name: Text, on.close) {
-  var draft = Setup { ..game.lineup, first: :red }
+  var setup = Setup { ..logbook.setup, first: :red }
   var picked_name = fence_name
-  var editing: Draft? = none
+  var draft: Draft? = none
   var sharing: Design? = none
 
   // The fence may have been edited or deleted since it was picked or raced.
@@ -20,11 +21,11 @@ pub view NewRace(fence_name: Text, on.close) {
 
   fn pick_saved(name: Text) {
     @picked_name = name
-    @editing = none
+    @draft = none
   }
 
   fn start() {
-    game.start(Setup { ..@draft, course: @picked })
+    game.start(Setup { ..@setup, course: @picked })
     on.close()
   }
 
@@ -38,8 +39,8 @@ pub view NewRace(fence_name: Text, on.close) {
             <input
               type="radio"
               name="opponent"
-              checked={@draft.opponent == opponent}
-              on.change={@draft.opponent = opponent}
+              checked={@setup.opponent == opponent}
+              on.change={@setup.opponent = opponent}
             />
             match opponent {
               :boomer => <span>"Boomer " <small>"the page, who knows the odds"</small></span>
@@ -52,18 +53,18 @@ pub view NewRace(fence_name: Text, on.close) {
       <FenceList
         picked={@picked}
         on.pick={@picked_name = value}
-        on.open={@editing = value}
+        on.open={@draft = value}
         on.share={@sharing = value}
       />
       <div class="names">
         <label>
           "Your kangaroo"
-          <input maxlength="14" placeholder={default_name(:red)} value={edit @draft.red_name}/>
+          <input maxlength="14" placeholder={default_name(:red)} value={edit @setup.red_name}/>
         </label>
-        if @draft.opponent == :friend {
+        if @setup.opponent == :friend {
           <label>
             "Your friend's"
-            <input maxlength="14" placeholder={default_name(:blue)} value={edit @draft.blue_name}/>
+            <input maxlength="14" placeholder={default_name(:blue)} value={edit @setup.blue_name}/>
           </label>
         }
       </div>
@@ -75,7 +76,7 @@ pub view NewRace(fence_name: Text, on.close) {
     </form>
   </dialog.Dialog>
   if @sharing is some(shared) { <Share shared={shared} on.close={@sharing = none}/> }
-  if @editing is some(opened) {
-    <Editor draft={opened} on.save={pick_saved(value)} on.cancel={@editing = none}/>
+  if @draft is some(draft) {
+    <Editor draft={draft} on.save={pick_saved(value)} on.cancel={@draft = none}/>
   }
 }

@@ -1,12 +1,13 @@
 // The whole fence at a glance. Each lane is solid as far as the last rest, and pale for the ground
 // that's at stake.
 import ./game
+import ./logbook
 import ./rules/race { Race, Side }
 import ./strip { Strip }
 
 pub view Overview(race: Race) {
   <div class="overview">
-    <h2 class="fence-name">{game.lineup.course.title()}</h2>
+    <h2 class="fence-name">{logbook.setup.course.title()}</h2>
     <Lane race={race} side={:red}/>
     <div class="ground"><Strip fence={race.fence}/></div>
     <Lane race={race} side={:blue}/>

@@ -144,9 +144,9 @@ test "from the roll where Joey keeps the 1, Boomer keeps the 5"
 
 test "a race that was saved before there was a Joey goes on against Boomer" {
   tab = open_page()
-  lineup = `{"course":"paddock","opponent":"page","red_name":"","blue_name":"","first":"red"}`
+  setup = `{"course":"paddock","opponent":"page","red_name":"","blue_name":"","first":"red"}`
   moves = `[{"roll":[4,5,3]},{"keep":0},"rest",{"roll":[2,5,1]}]`
-  tab.store(:local, "race", `{"lineup":` + lineup + `,"moves":` + moves + `}`)
+  tab.store(:local, "race", `{"lineup":` + setup + `,"moves":` + moves + `}`)
   tab.reload()
   expect commentary(tab) == ["Boomer rolled 2, 5 and 1.", "Boomer is picking a die…"]
   expect becomes_true(3s, () => tab.is_visible("Boomer hopped 5 posts to post 5."))
@@ -154,9 +154,9 @@ test "a race that was saved before there was a Joey goes on against Boomer" {
 
 test "a saved race keeps a rest that Joey took against its chances" {
   tab = open_page()
-  lineup = `{"course":"paddock","opponent":"joey","red_name":"","blue_name":"","first":"blue"}`
+  setup = `{"course":"paddock","opponent":"joey","red_name":"","blue_name":"","first":"blue"}`
   moves = `[{"roll":[4,4,4]},{"keep":0},"rest"]`
-  tab.store(:local, "race", `{"lineup":` + lineup + `,"moves":` + moves + `}`)
+  tab.store(:local, "race", `{"lineup":` + setup + `,"moves":` + moves + `}`)
   tab.reload()
   expect commentary(tab) == ["Joey rested at post 4.", "Rusty, roll to hop"]
 }

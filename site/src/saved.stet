@@ -5,38 +5,38 @@ import ./rules/history { History }
 import ./rules/race { Move }
 import ./setup { Setup }
 
-pub data SavedRace { lineup: Setup = Setup {}, moves: List<Move> = [] }
-pub SavedRace is Json
+pub data SavedRace { setup: Setup = Setup {}, moves: List<Move> = [] }
+pub SavedRace is Json { setup as "lineup" }
 
 pub fn SavedRace.replay(self) -> History {
   // Whatever was saved, the race begins at the start of the chosen fence, and no move is made up.
-  claim result.start() == @lineup.start()
+  claim result.start() == @setup.start()
   claim every step in result.steps { @moves.has(step.move) }
 
   // It's still on the fence that was saved with it.
-  claim result.now.fence == @lineup.course.fence()
+  claim result.now.fence == @setup.course.fence()
 
   // A race that was saved comes back just as it was, with every step and any dice that are waiting.
   claim every original: History {
     if @is_save_of(original) { result == original }
   }
 
-  var played = History(@lineup.start())
+  var history = History(@setup.start())
   for at, move in @moves {
-    invariant played.start() == @lineup.start()
-    invariant every step in played.steps { @moves.has(step.move) }
+    invariant history.start() == @setup.start()
+    invariant every step in history.steps { @moves.has(step.move) }
     invariant every original: History {
-      if @is_save_of(original) { played.steps == original.steps[..at] }
+      if @is_save_of(original) { history.steps == original.steps[..at] }
     }
 
-    played.play(move)
+    history.play(move)
   }
 
-  played
+  history
 }
 
-pub spec fn SavedRace.is_save_of(self, played: History) -> Bool {
-  played.start() == @lineup.start() and @moves == played.steps.map(step => step.move)
+pub spec fn SavedRace.is_save_of(self, history: History) -> Bool {
+  history.start() == @setup.start() and @moves == history.steps.map(step => step.move)
 }
 
 test "a save reads back from its text" (saved: SavedRace) {

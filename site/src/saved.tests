@@ -1,6 +1,6 @@
 import test_tabs { css, wait }
 import ./helpers {
-  LoadedCup, broken_fences, commentary, creek, hop, open_page, roll, saved_fence, start_race,
+  LoadedCup, broken_fences, commentary, creek, hop, open_page, rest, roll, saved_fence, start_race,
   triples,
 }
 import ./rules/cup { Cup }
@@ -45,6 +45,16 @@ test "the rival carries on after a reload" with Cup = LoadedCup { rolls: triples
   expect commentary(tab) == ["Boomer rested at post 4.", "Rusty, roll to hop"]
 }
 
+test "a race is saved in the form that earlier versions of the page read"
+    with Cup = LoadedCup { rolls: [[4, 5, 3]] } {
+  tab = start_race(:boomer, :paddock)
+  hop(tab)
+  rest(tab)
+  setup = `{"course":"paddock","opponent":"page","red_name":"","blue_name":"","first":"red"}`
+  moves = `[{"roll":[4,5,3]},{"keep":0},"rest"]`
+  expect tab.stored(:local, "race") == `{"lineup":` + setup + `,"moves":` + moves + `}`
+}
+
 test "a damaged save, or one with illegal moves, gives a fresh race" {
   tab = open_page()
   tab.store(
@@ -58,15 +68,15 @@ test "a damaged save, or one with illegal moves, gives a fresh race" {
 
 test "a race that was saved before people had their own fences still loads" {
   tab = open_page()
-  lineup = `{"course":"dingo","opponent":"friend","red_name":"Ada","blue_name":"","first":"red"}`
-  tab.store(:local, "race", `{"lineup":` + lineup + `,"moves":[{"roll":[1,2,6]}]}`)
+  setup = `{"course":"dingo","opponent":"friend","red_name":"Ada","blue_name":"","first":"red"}`
+  tab.store(:local, "race", `{"lineup":` + setup + `,"moves":[{"roll":[1,2,6]}]}`)
   tab.reload()
   expect commentary(tab) == ["Ada rolled 1, 2 and 6.", "Ada, keep a die"]
   expect tab.texts(css(".fence-name, .score")) == ["Dingo Fence", "0 / 100", "0 / 100"]
 }
 
 test "a save of a race on someone's own fence reads back from its text" (moves: List<Move>) {
-  saved = SavedRace { lineup: Setup { course: :own(creek()) }, moves }
+  saved = SavedRace { setup: Setup { course: :own(creek()) }, moves }
   expect json.try_decode<SavedRace>(json.encode(saved)) == saved
 }
 

@@ -1,5 +1,6 @@
 // The look back at a finished race.
 import ../game
+import ../logbook
 import ../rules/review
 import ./gamble_chart { GambleChart }
 import ./gamble_table { GambleTable }
@@ -8,8 +9,8 @@ import ./scorecard { Scorecard }
 import ./swing_chart { SwingChart }
 
 pub view Afterward() {
-  live gambles = review.gambles(game.chances, game.story)
-  live swings = review.swings(game.chances, game.story.steps, :red)
+  live gambles = review.gambles(game.odds, logbook.history)
+  live swings = review.swings(game.odds, logbook.history.steps, :red)
   var picked: Int? = none
 
   // Until someone picks a gamble, the most instructive one is the worst.

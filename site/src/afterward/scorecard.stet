@@ -1,11 +1,12 @@
 // How much of one kangaroo's race was judgment, and how much was luck.
 import ../game
+import ../logbook
 import ../rules/race { Side }
 import ../rules/review
 import ../words
 
 pub view Scorecard(side: Side) {
-  live tally = review.tally(game.chances, game.story, side)
+  live tally = review.tally(game.odds, logbook.history, side)
 
   <div class="scorecard side-{side.name}">
     <h3>{game.name_of(side)}</h3>

@@ -9,8 +9,8 @@ pub fn next_move(odds: Odds, race: Race) -> Move {
   claim race.allows(result)
 
   // It rests when it may and its chances favor resting, and never otherwise. On a tie it hops.
-  spec chances = odds.outlook(race.standing)
-  claim (result is :rest) == (race.allows(:rest) and chances.if_resting > chances.if_hopping)
+  spec outlook = odds.outlook(race.standing)
+  claim (result is :rest) == (race.allows(:rest) and outlook.if_resting > outlook.if_hopping)
 
   // It only takes dice from the cup once it has decided to hop, and it has to play those very dice.
   claim before Cup.roll() { last prefers_rest returned false }

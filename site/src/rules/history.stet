@@ -38,8 +38,8 @@ pub fn History.play(edit self, move: Move) {
 }
 
 // A legal move is recorded once, after the earlier steps, which stay as they were.
-pub spec fn is_after_playing(was: History, move: Move, played: History) -> Bool {
-  if not is_legal(was.now, move) { return played == was }
-  played.steps == was.steps + [Step { before: was.now, move, after: played.now }]
-    and follows_rules(was.now, move, played.now)
+pub spec fn is_after_playing(before: History, move: Move, after: History) -> Bool {
+  if not is_legal(before.now, move) { return after == before }
+  after.steps == before.steps + [Step { before: before.now, move, after: after.now }]
+    and follows_rules(before.now, move, after.now)
 }

@@ -1,10 +1,10 @@
 import ./fence { Fence }
 
 test "legal moves are recorded in order, and the others leave no trace" {
-  var played = History(Race(Fence("...~......"), :blue))
+  var history = History(Race(Fence("...~......"), :blue))
   moves: List<Move> = [:rest, :roll([1, 2, 3]), :roll([6, 6, 6]), :rest, :keep(1), :keep(0), :rest]
-  for move in moves { played.play(move) }
+  for move in moves { history.play(move) }
 
-  expect played.steps.map(step => step.move) == [:roll([1, 2, 3]), :keep(1), :rest]
-  expect played.now.kangaroo(:blue).last_rest == 2 and played.now.turn == :red
+  expect history.steps.map(step => step.move) == [:roll([1, 2, 3]), :keep(1), :rest]
+  expect history.now.kangaroo(:blue).last_rest == 2 and history.now.turn == :red
 }

@@ -14,9 +14,9 @@ pub fn next_move(odds: Odds, race: Race) -> Move {
   // It rests when it may, over half of all rolls are three ditches and its chances favor resting,
   // and never otherwise. Five wet faces make that 125 rolls of the 216, and four make it 64.
   spec wet_faces = [1, 2, 3, 4, 5, 6].count(die => is_wet(race, die))
-  spec chances = odds.outlook(race.standing)
+  spec outlook = odds.outlook(race.standing)
   claim (result is :rest)
-    == (race.allows(:rest) and wet_faces >= 5 and chances.if_resting > chances.if_hopping)
+    == (race.allows(:rest) and wet_faces >= 5 and outlook.if_resting > outlook.if_hopping)
 
   // It only takes dice from the cup once it has decided to hop, and it has to play those very dice.
   claim before Cup.roll() { last prefers_rest returned false }

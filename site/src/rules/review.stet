@@ -62,15 +62,15 @@ table clear_verdict(outcome: Outcome, was_hopping_better: Bool) -> Verdict {
 }
 
 // The first hop of a turn isn't among these, since there's no choice about it.
-pub fn gambles(odds: Odds, played: History) -> List<Gamble> {
+pub fn gambles(odds: Odds, history: History) -> List<Gamble> {
   // Each call is there, and nothing else is.
-  claim every at in 0..played.steps.size {
-    if is_call(played.steps, at) {
+  claim every at in 0..history.steps.size {
+    if is_call(history.steps, at) {
       any gamble in result { gamble.step == at }
     }
   }
 
-  claim every gamble in result { is_call(played.steps, gamble.step) }
+  claim every gamble in result { is_call(history.steps, gamble.step) }
 
   // They're in order, so none is there twice, and they're numbered from 1.
   claim every at in 1..result.size { result[at - 1].step < result[at].step }
@@ -78,14 +78,14 @@ pub fn gambles(odds: Odds, played: History) -> List<Gamble> {
 
   // Each has the race and the odds from before its dice fell, and says what then happened.
   claim every gamble in result {
-    gamble.race == played.steps[gamble.step].before
+    gamble.race == history.steps[gamble.step].before
       and gamble.race.roll is none
       and gamble.outlook == odds.outlook(gamble.race.standing)
   }
 
-  claim every gamble in result { ended_as(played.steps, gamble.step, gamble.outcome) }
+  claim every gamble in result { ended_as(history.steps, gamble.step, gamble.outcome) }
 
-  steps = played.steps
+  steps = history.steps
   var found = List<Gamble>()
   for at, step in steps {
     if not step.before.allows(:rest) { continue }
@@ -124,15 +124,15 @@ spec fn ended_as(steps: [Step], at: Int, outcome: Outcome) -> Bool {
 // What moved one side's chance of winning during its own turns.
 pub data Tally { calls: Int, sound_calls: Int, lost_by_calls: Int, lost_by_picks: Int, luck: Int }
 
-pub fn tally(odds: Odds, played: History, side: Side) -> Tally {
+pub fn tally(odds: Odds, history: History, side: Side) -> Tally {
   // The card counts this side's gambles in the chart, and none of the other's.
-  spec charted = gambles(odds, played)
+  spec charted = gambles(odds, history)
   claim result.calls == charted.count(gamble => gamble.race.turn == side)
   claim result.sound_calls
     == charted.count(gamble => gamble.race.turn == side and gamble.verdict().is_sound)
 
-  calls = gambles(odds, played).filter(gamble => gamble.race.turn == side)
-  own = played.steps.filter(step => step.before.turn == side)
+  calls = gambles(odds, history).filter(gamble => gamble.race.turn == side)
+  own = history.steps.filter(step => step.before.turn == side)
   Tally {
     calls: calls.size,
     sound_calls: calls.count(gamble => gamble.verdict().is_sound),

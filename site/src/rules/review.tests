@@ -6,10 +6,10 @@ import ./history { History }
 import ./race { Move }
 
 fn history_of(fence: Fence, moves: [Move]) -> History {
-  var played = History(Race(fence, :red))
-  for move in moves { played.play(move) }
+  var history = History(Race(fence, :red))
+  for move in moves { history.play(move) }
 
-  played
+  history
 }
 
 fn verdicts(moves: [Move]) -> List<Verdict> {
@@ -35,26 +35,26 @@ test "a very close call is a toss-up either way" {
 
 // Both sides play at random to the finish, and so make every kind of mistake.
 fn careless_race(fence: Fence, seed: u8) -> History {
-  var played = History(Race(fence, :red)), generator = random.new(seed)
-  while played.now.winner() is none {
+  var history = History(Race(fence, :red)), generator = random.new(seed)
+  while history.now.winner() is none {
     var roll: Roll = [1, 1, 1]
     for edit die in roll { die = generator.below(6) + 1 }
     moves = [Move.roll(roll), :keep(generator.below(3)), :rest]
-    played.play(moves[generator.below(3)])
+    history.play(moves[generator.below(3)])
   }
 
-  played
+  history
 }
 
 test "luck, calls and picks account for the whole race" (seed: u8) {
   fence = Course.paddock.fence()
   odds = Odds(fence)
-  played = careless_race(fence, seed)
-  (red, blue) = (tally(odds, played, :red), tally(odds, played, :blue))
+  history = careless_race(fence, seed)
+  (red, blue) = (tally(odds, history, :red), tally(odds, history, :blue))
   explained = (red.luck - red.lost_by_calls - red.lost_by_picks)
     - (blue.luck - blue.lost_by_calls - blue.lost_by_picks)
-  change = odds.of_winning(played.now, :red) - odds.of_winning(Race(fence, :red), :red)
+  change = odds.of_winning(history.now, :red) - odds.of_winning(Race(fence, :red), :red)
 
   // Each chance is only settled to about a ten-millionth.
-  expect (change - explained).abs() <= played.steps.size * 100
+  expect (change - explained).abs() <= history.steps.size * 100
 }

@@ -22,8 +22,8 @@ test "whoever wins, and by however much, no label or text tells of a post past t
   tab = open_page()
   for finish in 20..=30 {
     bare = Design { name: "Bare", fence: Fence(".".repeat(finish)) }
-    lineup = Setup { course: :own(bare), opponent, first, red_name: "Zed" }
-    tab.store(:local, "race", json.encode(SavedRace { lineup, moves }))
+    setup = Setup { course: :own(bare), opponent, first, red_name: "Zed" }
+    tab.store(:local, "race", json.encode(SavedRace { setup, moves }))
     expect tab.texts(css(".score b")).has("{finish}")
 
     shown = tab.screen()
