@@ -7,6 +7,37 @@ import ./rules/cup { Cup }
 
 with test_tabs
 
+test "each die says where it leads, and the kept one becomes the spring"
+    with Cup = LoadedCup { rolls: [[1, 5, 4], [6, 1, 3]] } {
+  tab = start_race(:friend)
+  expect tab.texts(css(".choices small")) == ["4% ditch risk", "after a hop"]
+  expect tab.is_disabled(css("#rest"))
+  roll(tab)
+  expect commentary(tab) == ["Rusty rolled 1, 5 and 4.", "Rusty, keep a die"]
+  expect tab.texts(css(".die strong")) == ["Post 1", "Ditch", "Post 4"]
+  expect tab.count(css(".die:nth-of-type(2) circle")) == 5
+  tab.click("Keep the 4: Post 4, then 30% risk")
+  wait(1s)
+  expect commentary(tab) == ["Rusty hopped 4 posts to post 4.", "Rusty, hop on or rest?"]
+  expect tab.is_visible("Spring 4") and tab.count(css(".coil")) == 4
+  expect tab.texts(css(".choices small")) == ["30% ditch risk", "save 4 posts"]
+  expect tab.attribute(css(".racer.side-red"), "style") == "translate: 184px 298px;"
+
+  roll(tab)
+  expect tab.texts(css(".die strong")) == ["Ditch", "Post 9", "Ditch"]
+  expect tab.is_disabled(css("#rest")) and tab.is_disabled(css("#roll"))
+}
+
+test "a double click rolls once, and hops once"
+    with Cup = LoadedCup { rolls: [[2, 4, 6], [1, 1, 1]] } {
+  tab = start_race(:friend)
+  tab.double_click(css("#roll"))
+  wait(1s)
+  tab.double_click(css(".die:first-of-type"))
+  wait(3s)
+  expect commentary(tab)[0] == "Rusty hopped 2 posts to post 2." and Cup.roll.calls.size == 1
+}
+
 test "turning on the odds by keyboard as a hop lands doesn't take the next gamble"
     with Cup = LoadedCup { rolls: triples([6, 1]) } {
   tab = open_page()
@@ -35,7 +66,7 @@ test "no move, by either side, takes the focus from a control in the masthead"
   expect tab.is_visible("Rusty wins!")
 }
 
-test "otherwise the focus leads through a race, so that Enter and Tab can play it"
+test "the focus leads through a race, so that Enter and Tab can play it"
     with Cup = LoadedCup { rolls: winning_run } {
   set_time_limit(120s)
   tab = open_page()

@@ -1,8 +1,8 @@
-// Whole races on the page, beside a plain model that's written from README.md. The model shares
-// only the odds with the page, and odds.tests checks those.
 import random
 import test_tabs { BrowserTab, css, wait }
-import ./helpers { LoadedCup, saved_moves, start_race }
+import ./helpers {
+  LoadedCup, commentary, hop, open_page, rest, roll, saved_moves, start_race, triples, winning_run,
+}
 import ./rules/dice { Die, Roll }
 import ./rules/fence { Fence }
 import ./rules/kangaroo { Kangaroo }
@@ -10,6 +10,50 @@ import ./rules/race { Standing }
 import ./setup { Opponent }
 import ./words
 
+with test_tabs
+
+test "a rest passes the dice, and a ditch goes back to the last rest"
+    with Cup = LoadedCup { rolls: [[6, 1, 1], [3, 5, 3], [4, 1, 1], [2, 1, 1]] } {
+  tab = start_race(:friend)
+  hop(tab)
+  rest(tab)
+  expect commentary(tab) == ["Rusty rested at post 6.", "Misty, roll to hop"]
+  roll(tab)
+  expect commentary(tab)[1] == "All ditches! Misty, pick your splash"
+  tab.click("Keep the 5: Ditch, back to 0")
+  wait(2s)
+  expect commentary(tab)[0] == "Splash! Misty hit the ditch at post 5 and is back at the start."
+  expect tab.is_visible("No spring")
+  hop(tab)
+  expect commentary(tab)[0] == "Rusty hopped 4 posts to post 10."
+  hop(tab)
+  expect commentary(tab)[0] == "Splash! Rusty hit the ditch at post 16 and is back at post 6."
+}
+
+test "a win ends the race, and the other side starts the rematch"
+    with Cup = LoadedCup { rolls: winning_run } {
+  set_time_limit(120s)
+  tab = start_race(:friend)
+  for _ in winning_run { hop(tab) }
+
+  expect commentary(tab) == ["Rusty hopped 10 posts and is home.", "Rusty wins!"]
+  expect tab.texts(css(".score")) == ["60 / 60", "0 / 60"] and tab.count(css("#roll")) == 0
+  expect tab.count(css(".confetti.side-red")) == 1
+  tab.click("Race again")
+  expect commentary(tab) == ["The first kangaroo to reach post 60 wins.", "Misty, roll to hop"]
+}
+
+test "a hop that ends right on the last post is home too"
+    with Cup = LoadedCup { rolls: triples([6, 3, 6, 3, 6, 4, 4]) } {
+  set_time_limit(120s)
+  tab = open_page()
+  for _ in 0..7 { hop(tab) }
+
+  expect commentary(tab) == ["Rusty hopped 8 posts and is home.", "Rusty wins!"]
+}
+
+// The rest of this file runs whole races on the page, beside a plain model that's written from
+// README.md. The model shares only the odds with the page, and odds.tests checks those.
 const paddock = "...~..~.~~~.~~~~.~~.~..~..~~~~.~~~~.~..."
 const rolls = shuffled_rolls()
 
@@ -145,7 +189,7 @@ fn expect_same_chart(tab: BrowserTab, calls: [Call], odds: Odds) {
 }
 
 test "a race of random keys and reloads goes as the model says, and so does its chart"
-    with test_tabs, Cup = LoadedCup { rolls } {
+    with Cup = LoadedCup { rolls } {
   set_time_limit(240s)
   (opponent, name) = each((Opponent.boomer, "Boomer"), (:joey, "Joey"), (:friend, "Misty"))
   tab = start_race(opponent, :paddock)

@@ -1,8 +1,25 @@
-import test_tabs { css, wait }
-import ./helpers { LoadedCup, commentary, start_race, triples }
+import test_tabs { becomes_true, css, wait }
+import ./helpers { LoadedCup, commentary, open_page, start_race, triples }
 import ./rules/cup { Cup }
 
 with test_tabs
+
+test "the keys make moves, but only a person's legal ones"
+    with Cup = LoadedCup { rolls: [[1, 6, 2], [3, 4, 5]] } {
+  tab = open_page()
+  for key in ["r", "1", "h", "h", "r", "enter", "2"] {
+    tab.press(key)
+    wait(700ms)
+  }
+
+  expect commentary(tab)[0] == "Rusty hopped 6 posts to post 6."
+  tab.press("r")
+  expect becomes_true(2s, () => tab.is_visible("Boomer is picking a die…"))
+  wait(500ms)
+  tab.press("1")
+  wait(4s)
+  expect commentary(tab)[0] == "Boomer rested at post 4."
+}
 
 test "H that's still held from the last roll doesn't take the next gamble"
     with Cup = LoadedCup { rolls: [[6, 1, 1], [1, 2, 4]] } {

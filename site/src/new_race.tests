@@ -1,7 +1,7 @@
 import test_tabs { BoundingBox, BrowserTab, css, wait }
 import ./helpers {
-  LoadedCup, comeback, commentary, creek, hop, open_list, race_to_mistys_last_hop, roll, save_as,
-  start_race, triples,
+  LoadedCup, comeback, commentary, creek, hop, open_list, option_for, race_to_mistys_last_hop, roll,
+  save_as, start_race, triples,
 }
 import ./rules/cup { Cup }
 
@@ -9,6 +9,34 @@ with test_tabs
 with Cup = LoadedCup { rolls: triples([1]) }
 
 const warning = "This ends the race that's under way."
+
+test "Joey is offered between Boomer and a friend, and Boomer is the default" {
+  tab = open_list([])
+  expect tab.texts(css(".option")) == [option_for(:boomer), option_for(:joey), option_for(:friend)]
+  expect tab.is_checked(option_for(:boomer))
+  tab.click(option_for(:joey))
+  expect tab.count(css(".names input")) == 1
+  tab.click("Start")
+  expect tab.texts(css(".lane > strong")) == ["Rusty", "Joey"]
+  expect tab.texts(css(".lane.side-blue > strong")) == ["Joey"]
+}
+
+test "the setup changes nothing until it's started, and a blank name gets the usual one" {
+  tab = start_race(:friend)
+  tab.click("New race")
+  tab.type("Your kangaroo", "Zed")
+  tab.click("Dingo Fence 100 posts")
+  tab.click("Cancel")
+  expect tab.texts(css(".lane > strong, .score")) == ["Rusty", "0 / 60", "Misty", "0 / 60"]
+
+  tab.click("New race")
+  expect tab.value("Your kangaroo") == ""
+  tab.type("Your kangaroo", "  ")
+  tab.type("Your friend's", " Ada ")
+  tab.click("Home Paddock 40 posts")
+  tab.click("Start")
+  expect tab.texts(css(".lane > strong, .score")) == ["Rusty", "0 / 40", "Ada", "0 / 40"]
+}
 
 test "the side that went second starts a rematch, but Rusty starts a new race"
     with Cup = LoadedCup { rolls: comeback } {

@@ -1,8 +1,8 @@
-// Races against Joey on the page, and what keeps a race's rival the same.
+// Races against Boomer and Joey on the page, and what keeps a race's rival the same.
 import test_tabs { BrowserTab, becomes_true, css, wait }
 import ./helpers {
-  LoadedCup, commentary, creek, gamble_labels, hop, open_list, open_page, option_for, rest,
-  saved_moves, start_race, triples,
+  LoadedCup, commentary, creek, gamble_labels, hop, open_page, option_for, rest, saved_moves,
+  start_race, triples, winning_run,
 }
 import ./rules/cup { Cup }
 import ./rules/dice { Roll }
@@ -16,15 +16,41 @@ fn kept_slots(tab: BrowserTab) -> List<Int> {
   moves.filter_map(move => if move is :keep(slot) { Int(slot) } else { none })
 }
 
-test "Joey is offered between Boomer and a friend, and Boomer is the default" {
-  tab = open_list([])
-  expect tab.texts(css(".option")) == [option_for(:boomer), option_for(:joey), option_for(:friend)]
-  expect tab.is_checked(option_for(:boomer))
-  tab.click(option_for(:joey))
-  expect tab.count(css(".names input")) == 1
-  tab.click("Start")
-  expect tab.texts(css(".lane > strong")) == ["Rusty", "Joey"]
-  expect tab.texts(css(".lane.side-blue > strong")) == ["Joey"]
+test "Boomer takes its own turn, and rests when that's its better chance"
+    with Cup = LoadedCup { rolls: [[3, 3, 3], [3, 6, 5], [1, 2, 3], [3, 4, 3]] } {
+  tab = open_page()
+  hop(tab)
+  expect commentary(tab)[1] == "Boomer's turn…" and tab.is_disabled(css("#roll"))
+  expect becomes_true(2s, () => tab.is_visible("Boomer is picking a die…"))
+  wait(500ms)
+  expect tab.is_disabled(css(".die:first-of-type"))
+  wait(30s)
+  expect commentary(tab) == ["Boomer rested at post 22.", "Rusty, roll to hop"]
+  expect Cup.roll.calls.size == 4 and tab.is_focused(css("#roll"))
+}
+
+test "Boomer has to play a roll that's all ditches, and loses what it had at stake"
+    with Cup = LoadedCup { rolls: [[3, 3, 3], [6, 6, 6], [1, 2, 4], [3, 3, 3]] } {
+  tab = open_page()
+  hop(tab)
+  expect becomes_true(10s, () => tab.is_visible("Boomer rolled 1, 2 and 4."))
+  if each(false, true) { tab.reload() }
+  wait(10s)
+  expect commentary(tab)[0] == "Splash! Boomer hit the ditch at post 16 and is back at the start."
+  expect Cup.roll.calls.size == 3
+}
+
+test "Boomer starts its rematch by itself, and a reload remembers who went first"
+    with Cup = LoadedCup { rolls: winning_run + triples([4]) } {
+  set_time_limit(120s)
+  tab = open_page()
+  for _ in winning_run { hop(tab) }
+
+  tab.click("Race again")
+  wait(10s)
+  expect commentary(tab) == ["Boomer rested at post 4.", "Rusty, roll to hop"]
+  tab.reload()
+  expect commentary(tab) == ["Boomer rested at post 4.", "Rusty, roll to hop"]
 }
 
 test "a rival that's free to rest is said to be weighing it up"
@@ -140,25 +166,6 @@ test "from the roll where Joey keeps the 1, Boomer keeps the 5"
   set_time_limit(120s)
   tab = begin_on_paddock(:boomer, "Boomer")
   expect becomes_true(3s, () => tab.is_visible("Boomer hopped 5 posts to post 5."))
-}
-
-test "a race that was saved before there was a Joey goes on against Boomer" {
-  tab = open_page()
-  setup = `{"course":"paddock","opponent":"page","red_name":"","blue_name":"","first":"red"}`
-  moves = `[{"roll":[4,5,3]},{"keep":0},"rest",{"roll":[2,5,1]}]`
-  tab.store(:local, "race", `{"lineup":` + setup + `,"moves":` + moves + `}`)
-  tab.reload()
-  expect commentary(tab) == ["Boomer rolled 2, 5 and 1.", "Boomer is picking a die…"]
-  expect becomes_true(3s, () => tab.is_visible("Boomer hopped 5 posts to post 5."))
-}
-
-test "a saved race keeps a rest that Joey took against its chances" {
-  tab = open_page()
-  setup = `{"course":"paddock","opponent":"joey","red_name":"","blue_name":"","first":"blue"}`
-  moves = `[{"roll":[4,4,4]},{"keep":0},"rest"]`
-  tab.store(:local, "race", `{"lineup":` + setup + `,"moves":` + moves + `}`)
-  tab.reload()
-  expect commentary(tab) == ["Joey rested at post 4.", "Rusty, roll to hop"]
 }
 
 test "a cancelled New race, a reload, a second tab and Race again all keep Joey"

@@ -1,4 +1,4 @@
-import test_tabs { css, wait }
+import test_tabs { becomes_true, css, wait }
 import ./helpers {
   LoadedCup, broken_fences, commentary, creek, hop, open_page, rest, roll, saved_fence, start_race,
   triples,
@@ -73,6 +73,25 @@ test "a race that was saved before people had their own fences still loads" {
   tab.reload()
   expect commentary(tab) == ["Ada rolled 1, 2 and 6.", "Ada, keep a die"]
   expect tab.texts(css(".fence-name, .score")) == ["Dingo Fence", "0 / 100", "0 / 100"]
+}
+
+test "a race that was saved before there was a Joey goes on against Boomer" {
+  tab = open_page()
+  setup = `{"course":"paddock","opponent":"page","red_name":"","blue_name":"","first":"red"}`
+  moves = `[{"roll":[4,5,3]},{"keep":0},"rest",{"roll":[2,5,1]}]`
+  tab.store(:local, "race", `{"lineup":` + setup + `,"moves":` + moves + `}`)
+  tab.reload()
+  expect commentary(tab) == ["Boomer rolled 2, 5 and 1.", "Boomer is picking a die…"]
+  expect becomes_true(3s, () => tab.is_visible("Boomer hopped 5 posts to post 5."))
+}
+
+test "a saved race keeps a rest that Joey took against its chances" {
+  tab = open_page()
+  setup = `{"course":"paddock","opponent":"joey","red_name":"","blue_name":"","first":"blue"}`
+  moves = `[{"roll":[4,4,4]},{"keep":0},"rest"]`
+  tab.store(:local, "race", `{"lineup":` + setup + `,"moves":` + moves + `}`)
+  tab.reload()
+  expect commentary(tab) == ["Joey rested at post 4.", "Rusty, roll to hop"]
 }
 
 test "a save of a race on someone's own fence reads back from its text" (moves: List<Move>) {

@@ -108,7 +108,7 @@ test "on each course, the chances are right for every pair of rests" {
   check_every_pair_of_rests(each(Course.paddock, :rabbit, :dingo).fence())
 }
 
-test "so they are on the most extreme fences that can be built" {
+test "on the most extreme fences that can be built, the chances are right for every pair of rests" {
   set_time_limit(120s)
   for fence in extreme_fences() { check_every_pair_of_rests(fence) }
 }
