@@ -96,10 +96,11 @@ pub fn after_moves(take race: Race, moves: [Move]) -> Race {
   race
 }
 
-// Its ditches are at posts 3–7, 10–13 and 15–19.
 pub fn creek() -> Design {
   Design { name: "Creek", fence: Fence("...~~~~~..~~~~.~~~~~") }
 }
+
+pub const creek_ditches: List<Int> = [3, 4, 5, 6, 7, 10, 11, 12, 13, 15, 16, 17, 18, 19]
 
 // A fence as it's saved, whether or not it keeps the rules.
 pub fn saved_fence(name: Str, sketch: Str) -> Text {
@@ -128,6 +129,12 @@ pub fn open_list(designs: List<Design>) -> BrowserTab {
   tab
 }
 
+pub fn edit_creek() -> BrowserTab {
+  tab = open_list([creek()])
+  tab.click("Edit Creek")
+  tab
+}
+
 // What New race lists after the standard three.
 pub fn own_fences(tab: BrowserTab) -> List<Text> {
   listed = tab.texts(css(".listed label"))
@@ -143,6 +150,8 @@ pub fn switch_posts(tab: BrowserTab, posts: [Int]) {
 pub fn ditches_in_editor(tab: BrowserTab) -> List<Int> {
   tab.texts(css(".posts [aria-pressed=true]")).map(post => post.to_int() else panic("it's a post"))
 }
+
+pub fn refusals(tab: BrowserTab) -> List<Text> { tab.texts(css(".editor [role=alert]")) }
 
 pub fn save_as(tab: BrowserTab, name: Str) {
   tab.type("Name", name)

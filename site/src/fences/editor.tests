@@ -1,42 +1,23 @@
 import random
 import test_tabs { BrowserTab, css, open_blank_tab, wait }
-import ../helpers { creek, ditches_in_editor, open_list, own_fences, save_as, switch_posts }
+import ../helpers {
+  creek, creek_ditches, ditches_in_editor, edit_creek, open_list, own_fences, refusals, save_as,
+  switch_posts,
+}
 import ../rules/cup { Cup, FairCup }
 import ../rules/design { Design }
 
 with test_tabs
-
-const creek_ditches: List<Int> = [3, 4, 5, 6, 7, 10, 11, 12, 13, 15, 16, 17, 18, 19]
-
-fn edit_creek() -> BrowserTab {
-  tab = open_list([creek()])
-  tab.click("Edit Creek")
-  tab
-}
 
 fn verdict(tab: BrowserTab) -> Text { tab.texts(css(".verdict p")).join(" ") }
 
 // The start and the finish have no button, so this is one less than the length.
 fn last_post_showing(tab: BrowserTab) -> Int { tab.count(css(".posts button")) }
 
-fn refusals(tab: BrowserTab) -> List<Text> { tab.texts(css(".editor [role=alert]")) }
-
-test "a fence that's built is listed fourth, in a second tab and after a reload too" {
+test "a name that's taken or too long is refused, with the reason" {
   set_time_limit(120s)
-  (tab, second) = (open_list([]), open_list([]))
-  tab.click("Build a fence")
-  expect tab.value("Posts") == "40" and ditches_in_editor(tab).is_empty()
-  expect tab.texts(css(".posts button")) == List.filled_by(39, at => "{at + 1}")
-  tab.type("Posts", "20")
-  switch_posts(tab, creek_ditches)
-  save_as(tab, " Creek ")
-  expect tab.is_checked("Creek 20 posts") and own_fences(second) == ["Creek 20 posts"]
-
-  tab.reload()
-  tab.click("New race")
-  expect own_fences(tab) == ["Creek 20 posts"]
+  tab = open_list([creek()])
   tab.click("Copy Creek")
-  expect ditches_in_editor(tab) == creek_ditches
   for taken in [" creek ", "RABBIT FENCE"] {
     save_as(tab, taken)
     expect refusals(tab) == ["Another fence already has that name."]
@@ -290,16 +271,6 @@ test "a fence that the browser can't save stays in the editor, and isn't listed"
   expect ditches_in_editor(tab) == creek_ditches
   tab.click("Cancel")
   expect own_fences(tab) == ["Creek 20 posts"]
-}
-
-test "two tabs that rename one fence at the same time both keep their work" {
-  set_time_limit(120s)
-  (first, second) = (edit_creek(), edit_creek())
-  save_as(first, "River")
-  save_as(second, "Brook")
-  for tab in [first, second] {
-    expect own_fences(tab) == ["River 20 posts", "Brook 20 posts"]
-  }
 }
 
 test "the posts can be switched from the keyboard" {
