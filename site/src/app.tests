@@ -1,8 +1,25 @@
 // The page as a whole. Each part's own tests are beside that part.
-import test_tabs { BrowserTab, css, wait }
-import ./helpers { open_page, rest, roll }
+import test_tabs { BrowserTab, css, open_tab, wait }
+import ./helpers {
+  LoadedCup, creek_ditches, ditches_in_editor, hop, open_page, rest, roll, triples,
+}
 
 with test_tabs
+
+test "README.md's race on Creek goes as it says" with Cup = LoadedCup { rolls: triples([2, 4]) } {
+  set_time_limit(120s)
+  tab = open_tab("/?fence=20,3-7,10-13,15-19&name=Creek")
+  wait(100ms)
+  expect ditches_in_editor(tab) == creek_ditches and tab.is_visible("Going first wins 55.6%")
+  tab.click("Save")
+  expect tab.is_checked("Creek 20 posts")
+  tab.click("Start")
+  expect tab.is_visible("Rusty, roll to hop") and tab.is_visible("30% ditch risk")
+  hop(tab)
+  expect tab.is_visible("Rusty hopped 2 posts to post 2.") and tab.is_visible("Spring 2")
+  hop(tab)
+  expect tab.is_visible("Rusty hopped 6 posts to post 8.")
+}
 
 // Races Boomer along the longest fence with fair dice, resting whenever the risk is at its worst.
 fn long_race_on_a_phone() -> BrowserTab {
